@@ -1,0 +1,25 @@
+// The calls at one marker, as a bitmap for each variant.
+import ./bitmap { Bitmap }
+
+// An accession that's in none of the bitmaps has a missing call, or was never tested.
+pub data Column { variants: Map<Text, Bitmap> = Map() }
+
+pub spec fn Column.has(self, accession: Size, variant: Text) -> Bool {
+  @variants.get(variant) is some(carriers) and carriers.has(accession)
+}
+
+// Replaces the accession's call. A `call` of none is a missing one.
+pub fn Column.record(edit self, accession: Size, call: Str?) {
+  // The accession has the variant that was called, and no other.
+  claim every variant: Text {
+    @has(accession, variant) == (call is some(called) and called == variant)
+  }
+
+  // No other accession's call changes.
+  claim every other: Size, variant: Text {
+    if other != accession { @has(other, variant) == (old self).has(other, variant) }
+  }
+
+  for _, edit carriers in @variants { carriers.remove(accession) }
+  if call is some(variant) { @variants.get_or_insert(variant, Bitmap {}).add(accession) }
+}

@@ -1,0 +1,140 @@
+// The search language:
+//
+//     query = term { "or" term }
+//     term = factor { "and" factor }
+//     factor = "not" factor | "(" query ")" | name "=" name | name "!=" name
+//
+// A query is parsed into a flat list and not a tree, so nothing recurses and it can nest to any
+// depth.
+import scan { Scanner }
+
+// An operand is the position of an earlier step.
+pub type Step =
+  | has(marker: Text, variant: Text)
+  | negation(operand: Size)
+  | both(left: Size, right: Size)
+  | either(left: Size, right: Size)
+
+fn Step.only_uses_steps_before(self, position: Size) -> Bool {
+  match self {
+    :has(_, _) => true
+    :negation(operand) => operand < position
+    :both(left, right) | :either(left, right) => left < position and right < position
+  }
+}
+
+// The last step is the whole query.
+pub data Query { steps: List<Step> }
+  where steps.size > 0, every at in 0..steps.size { steps[at].only_uses_steps_before(at) }
+
+// What's waiting for the end of the operand that's being read.
+type Pending = parenthesis | negation | both(left: Size) | either(left: Size)
+
+// The latest operand is always the last of `steps`.
+type Builder { steps: List<Step> = [], pending: List<Pending> = [] }
+
+fn Builder.latest(self) -> Size { @steps.size - 1 }
+
+// Applies the operators that bind at least as tightly as `and`.
+fn Builder.finish_term(edit self) {
+  loop {
+    match @pending.last() {
+      some(:negation) => @steps.push(:negation(@latest()))
+      some(:both(left)) => @steps.push(:both(left, @latest()))
+      else => return
+    }
+
+    _ = @pending.pop()
+  }
+}
+
+// Applies every operator since the last open parenthesis.
+fn Builder.finish_group(edit self) {
+  @finish_term()
+  if @pending.last() is some(:either(left)) {
+    @steps.push(:either(left, @latest()))
+    _ = @pending.pop()
+  }
+}
+
+const name_bytes = ascii_set_where(c => c > ' ' and c is not '(' | ')' | '=' | '!' | '"')
+
+// Reads a bare name, or one in double quotes, where "" stands for a quote.
+fn read_name(edit input: Scanner, what: Str) -> Text {
+  var name = ""
+  if input.eat_token("\"") {
+    loop {
+      name.add(input.eat_until('"'))
+      if not input.eat("\"") { fail input.error("expected a closing quote") }
+      if not input.eat("\"") { break }
+      name.push('"')
+    }
+  } else {
+    name.add(input.eat_chars_while(is_name_char))
+  }
+
+  if name.is_empty() { fail input.error("expected {what}") }
+
+  name
+}
+
+fn is_name_char(c: Char) -> Bool { Int(c) > 127 or name_bytes.has(u8(Int(c))) }
+
+// Reads the next word if it's this keyword, in either case.
+fn eat_keyword(edit input: Scanner, keyword: Str) -> Bool {
+  _ = input.skip_to_token()
+  var ahead = copy input
+  if not ahead.eat_chars_while(is_name_char).equals_no_case_ascii(keyword) { return false }
+  input = ahead
+  true
+}
+
+// Reads as far as the end of the next comparison, with the parentheses on either side of it.
+fn Builder.read_operand(edit self, edit input: Scanner) {
+  loop {
+    if input.eat_token("(") {
+      @pending.push(:parenthesis)
+    } else if eat_keyword(edit input, "not") {
+      @pending.push(:negation)
+    } else {
+      break
+    }
+  }
+
+  marker = read_name(edit input, "a marker")
+  is_negated = input.eat_token("!=")
+  if not is_negated and not input.eat_token("=") { fail input.error("expected = or !=") }
+  @steps.push(:has(marker, read_name(edit input, "a variant")))
+  if is_negated { @steps.push(:negation(@latest())) }
+
+  while input.skip_to_token() == ')' {
+    @finish_group()
+    if @pending.pop() is none { fail input.error("there's no ( for this )") }
+    input.expect_token(")")
+  }
+}
+
+pub fn parse(text: Str) -> Query {
+  var input = scan.new(text), builder = Builder {}
+  loop {
+    builder.read_operand(edit input)
+    if eat_keyword(edit input, "and") {
+      builder.finish_term()
+      builder.pending.push(:both(builder.latest()))
+    } else if eat_keyword(edit input, "or") {
+      builder.finish_group()
+      builder.pending.push(:either(builder.latest()))
+    } else {
+      break
+    }
+  }
+
+  if not input.is_at_end() {
+    fail input.error("expected an operator or the end of the query")
+  }
+
+  builder.finish_group()
+  if not builder.pending.is_empty() { fail input.error("expected )") }
+
+  Query { steps: builder.steps }
+}

@@ -1,0 +1,51 @@
+fn step_text(query: Query, at: Size) -> Text {
+  match query.steps[at] {
+    :has(marker, variant) => "{marker}:{variant}"
+    :negation(operand) => "~{step_text(query, operand)}"
+    :both(left, right) => "({step_text(query, left)} & {step_text(query, right)})"
+    :either(left, right) => "({step_text(query, left)} | {step_text(query, right)})"
+  }
+}
+
+// Returns the query with every grouping shown, or else where and why it was refused.
+fn parsed(text: Str) -> Text {
+  query = parse(text) catch e { return "{e.column}: {e.message}" }
+  step_text(query, query.steps.size - 1)
+}
+
+test "not binds tightest, then and, then or" {
+  expect parsed("a=1 or b=2 and not c=3 or d=4") == "((a:1 | (b:2 & ~c:3)) | d:4)"
+  expect parsed("not a=1 and b=2 and c=3") == "((~a:1 & b:2) & c:3)"
+  expect parsed("not (a=1 or b=2) and (c=3)") == "(~(a:1 | b:2) & c:3)"
+  expect parsed("a=1 or not not(b!=2 or c=3)") == "(a:1 | ~~(~b:2 | c:3))"
+}
+
+test "keywords are whole words, in either case" {
+  expect parsed(" NOT notch = A\tAnd\norder!=T ") == "(~notch:A & ~order:T)"
+  expect parsed("noté=A") == "noté:A"
+}
+
+test "a name may have punctuation, and anything at all in quotes" {
+  expect parsed("chr1:1042=A/T") == "chr1:1042:A/T"
+  expect parsed(`"not"="a (b)" or "5"" end"=x`) == `(not:a (b) | 5" end:x)`
+}
+
+test "a mistake is reported with its column" {
+  expect parsed("") == "1: expected a marker"
+  expect parsed("a") == "2: expected = or !="
+  expect parsed("a=") == "3: expected a variant"
+  expect parsed(`a=""`) == "5: expected a variant"
+  expect parsed("a==1") == "3: expected a variant"
+  expect parsed("a=1 and") == "8: expected a marker"
+  expect parsed("a=1 b=2") == "5: expected an operator or the end of the query"
+  expect parsed("(a=1") == "5: expected )"
+  expect parsed("a=1 or b=2)") == "11: there's no ( for this )"
+  expect parsed(`a="1`) == "5: expected a closing quote"
+}
+
+test "nesting has no limit" {
+  depth = 100_000
+  expect parse("{"not (".repeat(depth)}a=1{")".repeat(depth)}").steps.size == depth + 1
+}
+
+test "no text makes the parser panic" (text: Text) { _ = parsed(text) }

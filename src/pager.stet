@@ -1,0 +1,168 @@
+// Reads a file of pages, and changes it atomically by shadow paging.
+//
+// A transaction never writes to a page that the saved state uses. It writes its pages to free ones,
+// syncs them, and only then points the header at them. The header's two copies are written and
+// synced one at a time, so a crash can tear at most one of them. The first whole copy counts.
+import bitset { BitSet }
+import io
+import ./layout { ChainPage, Header, PageNumber, PageRef, page_size }
+
+pub type Damage = not_a_store | header | page(Int) | contents
+
+pub Damage is Shown {
+  fn text(self) -> LogLine {
+    match self {
+      :not_a_store => "it isn't a seedbits store"
+      :header => "the store is damaged: neither copy of its header is whole"
+      :page(number) => "the store is damaged: page {number} is missing or fails its checksum"
+      :contents => "the store is damaged: its pages don't make sense together"
+    }
+  }
+}
+
+type HeaderCopy = first | second
+
+// An open store, as of its last commit. It holds the file's lock until it's dropped.
+pub type Pager {
+  file: io.File,
+  pub readonly page_count: Size,
+  header: Header,
+  torn_copy: HeaderCopy?,
+  pub readonly root: List<u8> = [],
+  root_pages: List<PageNumber> = [],
+}
+
+// Makes a store whose root is empty. It fails if the path is taken.
+pub fn create(path: Path) {
+  header = Header {}.encode()
+  io.save_new(path, header + header)
+}
+
+// Waits for any writer to finish. Reading needs no recovery, and writes nothing.
+pub fn open(path: Path) -> Pager {
+  file = io.open(path)
+  file.lock(shared: true)
+  read_saved_state(file)
+}
+
+// Waits for all other readers and writers to finish.
+pub fn open_to_write(path: Path) -> Pager {
+  file = io.open_to_write(path, create: false)
+  file.lock()
+  io.sync_parent(path)  // Whoever created the file may have been killed before its name was safe.
+  read_saved_state(file)
+}
+
+fn read_saved_state(take file: io.File) -> Pager {
+  first_page = file.read_exact(0, page_size) else []
+  first = Header.decode(first_page)
+  second = Header.decode(file.read_exact(page_size, page_size) else [])
+  header = first else second else {
+    fail if first_page.starts_with(layout.signature) { Damage.header } else { Damage.not_a_store }
+  }
+
+  torn_copy: HeaderCopy? = if first is none {
+    :first
+  } else if second is none {
+    :second
+  } else {
+    none
+  }
+
+  page_count = file.size() / page_size
+  var pager = Pager { file, page_count, header, torn_copy }
+  pager.read_root()
+  pager
+}
+
+fn Pager.read_root(edit self) {
+  if @header.root_size > @page_count * page_size { fail Damage.contents }
+  var next = @header.root
+  while @root.size < @header.root_size {
+    link = next else fail Damage.contents
+    page = @read(link)
+    chain_page = ChainPage.decode(page)
+    @root.extend(chain_page.bytes.first_items(@header.root_size - @root.size))
+    @root_pages.push(link.number)
+    next = chain_page.next
+  }
+}
+
+pub fn Pager.read(self, link: PageRef) -> List<u8> {
+  page = @file.read_exact(link.number * page_size, page_size) else fail Damage.page(link.number)
+  if layout.checksum(page) != link.checksum { fail Damage.page(link.number) }
+
+  page
+}
+
+// Makes `header` durable in both copies, beginning with the one given.
+fn publish(file: io.File, header: Header, start_with: HeaderCopy) {
+  page = header.encode()
+  write_header_copy(file, start_with, page)
+  file.sync()
+  write_header_copy(file, if start_with is :first { :second } else { :first }, page)
+  file.sync()
+}
+
+fn write_header_copy(file: io.File, which: HeaderCopy, page: [u8]) {
+  file.write_at(Int(which) * page_size, page)
+}
+
+// Changes that nobody sees until `commit`. Dropping it abandons them.
+pub type Transaction {
+  pub readonly saved: Pager,
+  in_use: BitSet,                                // the pages of the saved state
+  next_free: PageNumber = layout.header_copies,  // Every page before this is in use or written.
+}
+
+// Recovers from any earlier crash, and starts a transaction. The pager must come from
+// `open_to_write`. `reachable` is every page that the root refers to, and all others are reused.
+pub fn Pager.begin(take self, reachable: [PageNumber]) -> Transaction {
+  var in_use = BitSet.of([0, 1])
+  for number in @root_pages + reachable {
+    if number >= @page_count { fail Damage.page(number) }
+    in_use.add(number)
+  }
+
+  @recover(end: (in_use.last() else panic("the header's pages are in use")) + 1)
+  Transaction { saved: self, in_use }
+}
+
+// Makes sure that the disk can only come back to the state that was read, since the pages of any
+// other are about to be reused. Being stopped partway through does no harm.
+fn Pager.recover(self, end: Size) {
+  // A killed writer may have left one copy unsynced. It has to be safe before the other is touched.
+  @file.sync()
+
+  // The copies are written even if they look right, because bytes whose sync failed still read back
+  // from the cache. A torn copy goes first, so that the only whole one is never at risk.
+  publish(@file, @header, start_with: @torn_copy else :first)
+
+  // This drops the free pages at the end, including any that an unfinished transaction added.
+  @file.resize(end * page_size)
+}
+
+// Writes one page's worth of bytes to a free page.
+pub fn Transaction.write(edit self, page: [u8]) -> PageRef {
+  require page.size == page_size
+
+  var number = @next_free
+  while @in_use.has(number) { number += 1 }
+  @next_free = number + 1
+  @saved.file.write_at(number * page_size, page)
+  PageRef { number, checksum: layout.checksum(page) }
+}
+
+// Replaces the root. If this returns, the new state is durable. If it fails or is stopped, the file
+// has either the old state or the new one.
+pub fn Transaction.commit(take self, root: [u8]) {
+  // Each page links to the next one's checksum, so the last is written first.
+  var next: PageRef? = none
+  for index in reverse 0..root.size.ceil_div(layout.chain_capacity) {
+    bytes = root[index * layout.chain_capacity..].first_items(layout.chain_capacity)
+    next = @write(ChainPage { next, bytes }.encode())
+  }
+
+  @saved.file.sync()
+  publish(@saved.file, Header { root_size: root.size, root: next }, start_with: :first)
+}

@@ -1,0 +1,76 @@
+import io
+import system { FakeDisk }
+
+with Fs, Disk, FileInfo, FileControl = FakeDisk.new()
+
+// A root whose bytes depend on both the version and their position.
+fn sample_root(version: u8, size: Size = 5000) -> List<u8> {
+  List.filled_by(size, at => u8(at % 251) ^ version)
+}
+
+fn save_root(root: [u8]) { open_to_write("store").begin([]).commit(root) }
+
+fn flip_byte(at: Size) { Fs.files["store"][at] ^= 1 }
+
+test "a root of any size reads back" {
+  create("store")
+  expect open("store").root.is_empty()
+  root = sample_root(1, each(0, 1, layout.chain_capacity, layout.chain_capacity + 1, 20_000))
+  save_root(root)
+  expect open("store").root == root
+  expect Fs.files["store"].size % page_size == 0
+}
+
+test "a store isn't created over another file, and another file isn't taken for a store" {
+  Fs.files["store"] = List.filled(each(0, 10, 10_000), u8('x'))
+  expect create("store") fails io.Error { reason: :exists, .. }
+  expect open_to_write("store") fails Damage.not_a_store
+}
+
+test "a reachable page is kept, and the others are reused" {
+  create("store")
+  var transaction = open_to_write("store").begin([])
+  kept = transaction.write(sample_root(9, page_size))
+  transaction.commit("root")
+  for version in 0..20 {
+    open_to_write("store").begin([kept.number]).commit(sample_root(u8(version)))
+  }
+
+  pager = open("store")
+  expect pager.read(kept) == sample_root(9, page_size)
+  expect pager.page_count <= 8
+}
+
+test "an abandoned transaction changes nothing, and its pages are given back" {
+  create("store")
+  save_root("one")
+  before = copy Fs.files["store"]
+  var transaction = open_to_write("store").begin([])
+  for _ in 0..5 { _ = transaction.write(sample_root(2, page_size)) }
+  _ = take transaction
+  expect open("store").root == "one".bytes
+
+  _ = open_to_write("store").begin([])
+  expect Fs.files["store"] == before
+}
+
+test "either copy of the header is enough, and the next writer mends the other" {
+  create("store")
+  save_root("one")
+  before = copy Fs.files["store"]
+  flip_byte(each(0, page_size) + 20)
+  expect open("store").root == "one".bytes
+
+  _ = open_to_write("store").begin([])
+  expect Fs.files["store"] == before
+}
+
+test "damage is reported" {
+  create("store")
+  save_root("one")
+  expect open_to_write("store").begin([3]) fails Damage.page(3)
+  flip_byte(2 * page_size + 100)
+  expect open("store") fails Damage.page(2)
+  for at in [20, page_size + 20] { flip_byte(at) }
+  expect open("store") fails Damage.header
+}

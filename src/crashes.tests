@@ -1,0 +1,97 @@
+// Stops the pager at each of its disk operations, and then again while the next run recovers. The
+// disk is a harsh one, where a torn write may leave garbage.
+import io
+import system { FakeDisk }
+import ./layout { PageRef, page_size }
+import ./pager
+
+fn harsh_disk() -> FakeDisk {
+  var disk = FakeDisk.new()
+  disk.garbles_torn_writes = true
+  disk
+}
+
+with Fs, Disk, FileInfo, FileControl = harsh_disk()
+
+// A version is one page that's full of its number, and a root that links to that page.
+fn link_in(root: [u8]) -> PageRef? {
+  if root.is_empty() { none } else { layout.ChainPage.decode(root).next }
+}
+
+fn save(version: u8) {
+  saved = pager.open_to_write("store")
+  reachable: List<layout.PageNumber> = if link_in(saved.root) is some(link) {
+    [link.number]
+  } else {
+    []
+  }
+
+  var transaction = saved.begin(reachable)
+  link = transaction.write(List.filled(page_size, version))
+  transaction.commit(layout.ChainPage { next: link, bytes: [] }.encode())
+}
+
+fn saved_version() -> u8 {
+  saved = pager.open("store")
+  page = saved.read(link_in(saved.root) else panic("a version was saved"))
+  expect page.all(byte => byte == page[0])
+  page[0]
+}
+
+// After a disk error the machine stays up, so the next run reads what was never synced.
+type Fault = power_cut(seed: Int) | disk_error
+
+// `save` makes fewer changes to the disk than this, so the last position is a run with no fault.
+const positions = 17
+
+// Tries to save a version, and returns true if that was reported as done.
+fn save_with_fault(version: u8, fault: Fault, position: Int) -> Bool {
+  match fault {
+    :power_cut(_) => Disk.power_loss_after = position
+    :disk_error => Fs.failing_changes = [position]
+  }
+
+  var is_saved = true
+  save(version) catch io.Error(_) { is_saved = false }
+  expect is_saved or position < positions - 1
+  Fs.failing_changes = []
+  if fault is :power_cut(seed) { Disk.restart(seed) }
+  is_saved
+}
+
+// Runs one save for each fault, and then cuts the power.
+fn check_saves(faults: [(Fault, Int)], last_seed: Int) {
+  pager.create("store")
+  save(1)
+  var reported: u8 = 1, tried: u8 = 1
+  for (fault, position) in faults {
+    tried += 1
+    if save_with_fault(tried, fault, position) { reported = tried }
+    expect reported <= saved_version() <= tried
+  }
+
+  Disk.restart(last_seed)
+  expect reported <= saved_version() <= tried
+
+  save(99)
+  Disk.restart(0)
+  expect saved_version() == 99
+}
+
+test "a commit is whole or absent after two faults, and is kept once it's reported" {
+  set_time_limit(120s)
+  faults: List<Fault> = [:disk_error, :power_cut(0), :power_cut(1), :power_cut(2), :power_cut(3)]
+  check_saves(
+    [(each(faults), each(0..positions)), (each(faults), each(0..positions))],
+    last_seed: 0,
+  )
+}
+
+type Position = Int where 0 <= it < positions
+
+test "so it is after a run of power cuts, however they tear" (
+  cuts: [(u16, Position); 6],
+  seed: u16,
+) {
+  check_saves(cuts.map(((tear, position)) => (Fault.power_cut(tear), Int(position))), seed)
+}

@@ -1,0 +1,127 @@
+// Reads a batch of lab results, which is CSV with the columns accession, marker and call.
+import csv
+import system
+import unicode
+
+// Calls that always mean that the test came back missing.
+pub const missing_calls: List<Text> = ["", "?", "NA"]
+
+// Distinct names, numbered in the order that they first appeared.
+pub type Names { pub readonly list: List<Text> = [], numbers: Map<Text, u32> = Map() }
+
+pub fn Names.find(self, name: Str) -> u32? { @numbers.get(name) }
+
+// A call of none is a missing one. The numbers are the batch's own, and not a store's.
+pub data Result { accession: u32, call: u32? }
+
+// One marker's results, in the order of their lines.
+pub data Results { variants: Names = Names {}, rows: List<Result> = [] }
+
+pub data Batch { accessions: Names = Names {}, markers: Map<Text, Results> = Map() }
+
+pub fn Batch.result_count(self) -> Int {
+  var count = 0
+  for _, results in @markers { count += results.rows.size }
+  count
+}
+
+pub data BadLine { line: Int, problem: Text }
+
+// The positions of the columns that matter. Any others are ignored.
+data Heading { size: Size, accession: Size, marker: Size, call: Size }
+
+pub unique type Reader {
+  rows: csv.LineReader,
+  missing: List<Text>,
+  heading: Heading? = none,
+  batch: Batch = Batch {},
+}
+
+// `also_missing` is what else this lab writes for a missing call.
+pub fn Reader.new(also_missing: [Text] = []) -> Reader {
+  var rows = csv.line_reader(',')
+  rows.max_row_bytes = system.no_limit
+  Reader { rows, missing: missing_calls + also_missing.map(call => Text(unicode.trim(call))) }
+}
+
+pub fn Reader.add_line(edit self, line: [u8]) { @handle(@rows.add_line(line)) }
+
+pub fn Reader.finish(take self) -> Batch {
+  @handle(@rows.end())
+  if @heading is none { fail BadLine { line: 1, problem: "there's no header row" } }
+
+  @batch
+}
+
+fn Reader.handle(edit self, outcome: csv.LineResult) {
+  match outcome {
+    :need_input => {}
+    :invalid(kind) => fail BadLine { line: @rows.error_line(), problem: "{kind.message()}" }
+    :row => if @heading is some(heading) {
+      @batch.add_row(@rows.row, heading, @missing, @rows.line)
+    } else {
+      @heading = read_heading(@rows.row, @rows.line)
+    }
+  }
+}
+
+fn read_heading(cells: [Text], line: Int) -> Heading {
+  Heading {
+    size: cells.size,
+    accession: find_column(cells, "accession", line),
+    marker: find_column(cells, "marker", line),
+    call: find_column(cells, "call", line),
+  }
+}
+
+fn find_column(cells: [Text], name: Str, line: Int) -> Size {
+  titles = cells.map(cell => unicode.trim(cell).lower_ascii())
+  at = titles.find_where(title => title == name)
+    else fail BadLine { line, problem: "the header has no column called {name}" }
+  if titles[at + 1..].any(title => title == name) {
+    fail BadLine { line, problem: "the header has two columns called {name}" }
+  }
+
+  at
+}
+
+fn Batch.add_row(edit self, cells: [Text], heading: Heading, missing: [Text], line: Int) {
+  if cells.size != heading.size {
+    fail BadLine { line, problem: "expected {heading.size} cells, but there are {cells.size}" }
+  }
+
+  accession = @accessions.number_for(unicode.trim(cells[heading.accession]), "accession", line)
+
+  marker = unicode.trim(cells[heading.marker])
+  check_name(marker, "marker", line)
+  edit results = @markers.get_or_insert_by(marker, () => Results {})
+
+  variant = unicode.trim(cells[heading.call])
+  call: u32? = if missing.any(spelling => spelling == variant) {
+    none
+  } else {
+    results.variants.number_for(variant, "call", line)
+  }
+
+  results.rows.push(Result { accession, call })
+}
+
+fn Names.number_for(edit self, name: Str, column: Str, line: Int) -> u32 {
+  if @find(name) is some(number) { return number }
+
+  check_name(name, column, line)
+  added = u32(@list.size)
+  @list.push(name)
+  @numbers[name] = added
+  added
+}
+
+// Names are stored and printed one to a line, so none may have a line break.
+fn check_name(name: Str, column: Str, line: Int) {
+  if name.is_empty() { fail BadLine { line, problem: "the {column} is blank" } }
+  for char in name.chars {
+    if char.is_unsafe_to_print() {
+      fail BadLine { line, problem: "the {column} has a control character" }
+    }
+  }
+}

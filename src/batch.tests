@@ -1,0 +1,46 @@
+import ./helpers { parse_batch }
+
+// Returns each result as accession/marker/call, or else where and why the batch was refused.
+fn read_back(text: Str, also_missing: [Text] = []) -> Text {
+  batch = parse_batch(text, also_missing) catch e { return "{e.line}: {e.problem}" }
+  var found = List<Text>()
+  for marker, results in batch.markers {
+    for row in results.rows {
+      call = if row.call is some(number) { copy results.variants.list[number] } else { "-" }
+      found.push("{batch.accessions.list[row.accession]}/{marker}/{call}")
+    }
+  }
+
+  expect batch.result_count() == found.size
+  found.join(" ")
+}
+
+const header = "accession,marker,call\n"
+
+test "results are grouped by marker, and keep their order" {
+  expect read_back("{header}p1,m,A\np2,n,T\np2,m,T\np1,m,T\n") == "p1/m/A p2/m/T p1/m/T p2/n/T"
+  expect read_back(header) == ""
+}
+
+test "a spreadsheet's export is read" {
+  text = "\u{feff}Call,Note, Accession ,MARKER\r\n\r\nA/T,\"two\nlines\",\"PI 1, b\u{a0}\", m\r\n"
+  expect read_back(text) == "PI 1, b/m/A/T"
+}
+
+test "a missing call is never taken for a variant" {
+  expect read_back("{header}p,m,{each("", " ", "?", "NA", " NA")}") == "p/m/-"
+  expect read_back("{header}p,m,./.\nq,m,N", also_missing: ["./."]) == "p/m/- q/m/N"
+}
+
+test "a mistake is reported with its line" {
+  expect read_back("") == "1: there's no header row"
+  expect read_back("p,m,A") == "1: the header has no column called accession"
+  expect read_back("accession,marker,call,Call") == "1: the header has two columns called call"
+  expect read_back("{header}p,m,A\n\np,m") == "4: expected 3 cells, but there are 2"
+  expect read_back("{header}p,m,A,T") == "2: expected 3 cells, but there are 4"
+  expect read_back("{header} ,m,A") == "2: the accession is blank"
+  expect read_back("{header}p,,A") == "2: the marker is blank"
+  expect read_back("{header}\"p\nq\",m,A") == "2: the accession has a control character"
+  expect read_back("{header}p,m,A\u{1b}") == "2: the call has a control character"
+  expect read_back("{header}p,m,\"A") == "2: a quote isn't closed"
+}

@@ -1,0 +1,126 @@
+// The engine's operations. Each opens the store, takes its lock, and has let go when it returns.
+import bytes { Bytes }
+import ./batch { Batch, Results }
+import ./bitmap { Bitmap }
+import ./blob { Blob }
+import ./column { Column }
+import ./layout { PageNumber }
+import ./pager { Damage, Pager, Transaction }
+import ./query { Query }
+import ./roster { Roster }
+import ./search { Columns }
+
+// A marker's bitmaps, by variant.
+type StoredColumn = Map<Text, Blob>
+
+// The pager's root, which says where everything else is.
+data Catalog {
+  names: Blob = Blob {},
+  live: Blob = Blob {},
+  markers: Map<Text, StoredColumn> = Map(),
+}
+
+Catalog is Bytes { is_saved = true }
+
+fn Catalog.page_numbers(self) -> List<PageNumber> {
+  var numbers = @names.page_numbers() + @live.page_numbers()
+  for _, column in @markers {
+    for _, blob in column { numbers.append(blob.page_numbers()) }
+  }
+
+  numbers
+}
+
+fn read_catalog(saved: Pager) -> Catalog {
+  if saved.root.is_empty() { return Catalog {} }
+  bytes.try_decode<Catalog>(saved.root) else fail Damage.contents
+}
+
+fn read_bitmap(saved: Pager, blob: Blob) -> Bitmap {
+  Bitmap.from_bytes(blob.read(saved)) else fail Damage.contents
+}
+
+fn read_roster(saved: Pager, catalog: Catalog) -> Roster {
+  names = catalog.names.read(saved).into_text() else fail Damage.contents
+  Roster(names, read_bitmap(saved, catalog.live))
+}
+
+fn read_column(saved: Pager, stored: StoredColumn) -> Column {
+  var column = Column {}
+  for variant, blob in stored { column.variants[variant] = read_bitmap(saved, blob) }
+  column
+}
+
+// Makes one atomic change to the store, which is durable if this returns.
+fn change<E>(path: Path, work: fn(edit Catalog, edit Roster, edit Transaction) fails E) {
+  saved = pager.open_to_write(path)
+  var catalog = read_catalog(saved)
+  var roster = read_roster(saved, catalog)
+  var transaction = saved.begin(catalog.page_numbers())
+  work(edit catalog, edit roster, edit transaction)
+  catalog.names = catalog.names.rewritten(roster.names, edit transaction)
+  catalog.live = catalog.live.rewritten(roster.live.to_bytes(), edit transaction)
+  transaction.commit(bytes.encode(catalog))
+}
+
+// Saves the whole batch or none of it. Only one marker's bitmaps are in memory at a time.
+pub fn load(path: Path, batch: Batch) {
+  change(path, (edit catalog, edit roster, edit transaction) => {
+    numbers = roster.enroll(batch.accessions)
+    for marker, results in batch.markers {
+      edit stored = catalog.markers.get_or_insert(marker, Map())
+      var column = read_column(transaction.saved, stored)
+      record_results(edit column, results, numbers)
+      stored = write_column(column, stored, edit transaction)
+    }
+  })
+}
+
+// `numbers` has the store's number for each of the batch's accessions.
+fn record_results(edit column: Column, results: Results, numbers: [Size]) {
+  for row in results.rows {
+    call: Str? = if row.call is some(variant) { results.variants.list[variant] } else { none }
+    column.record(numbers[row.accession], call)
+  }
+}
+
+// A variant is dropped once every call of it has been corrected.
+fn write_column(
+  column: Column,
+  previous: StoredColumn,
+  edit transaction: Transaction,
+) -> StoredColumn {
+  var stored = StoredColumn()
+  for variant, carriers in column.variants {
+    if carriers.is_empty() { continue }
+    blob = previous.get(variant) else Blob {}
+    stored[variant] = blob.rewritten(carriers.to_bytes(), edit transaction)
+  }
+
+  stored
+}
+
+// Deletes all of the accessions or none, and returns how many weren't deleted already.
+pub fn delete(path: Path, names: [Text]) -> Size {
+  var count: Size = 0
+  change(path, (edit _catalog, edit roster, edit _transaction) => { count = roster.delete(names) })
+  count
+}
+
+pub data UnknownMarker { name: Text }
+
+// Returns the names of the accessions that are known to satisfy the query, one to a line.
+pub fn find(path: Path, query: Query) -> Text {
+  saved = pager.open(path)
+  catalog = read_catalog(saved)
+  var columns = Columns()
+  for step in query.steps {
+    if step is :has(marker, _) and not columns.has(marker) {
+      stored = catalog.markers.get(marker) else fail UnknownMarker { name: marker }
+      columns[marker] = read_column(saved, stored)
+    }
+  }
+
+  roster = read_roster(saved, catalog)
+  roster.names_of(search.matching(query, columns, roster.live))
+}

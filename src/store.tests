@@ -1,0 +1,56 @@
+import system { FakeDisk }
+import ./helpers { parse_batch }
+import ./query
+
+with Fs, Disk, FileInfo, FileControl = FakeDisk.new()
+
+fn load_rows(rows: Str) { load("store", parse_batch("accession,marker,call\n{rows}")) }
+
+fn found(text: Str) -> Text { find("store", query.parse(text)).lines().join(" ") }
+
+test "batches add up, and a correction replaces one call" {
+  pager.create("store")
+  load_rows("p,m,A\nq,m,T\nr,m,\nr,n,G")
+  expect found("m!=A") == "q"
+
+  load_rows("p,m,C\nq,m,\nr,m,T\nr,m,A\ns,n,G")
+  expect found("m=A") == "r"
+  expect found("m!=A") == "p"
+  expect found("n=G") == "r s"
+}
+
+test "a deleted accession stays deleted, and a batch that names it is refused whole" {
+  pager.create("store")
+  load_rows("p,m,A\nq,m,T")
+  expect delete("store", ["q"]) == 1
+  expect load_rows("p,m,T\nq,m,T") fails roster.Refusal.deleted("q")
+  expect found("m=A") == "p"
+  expect found("m!=A") == ""
+}
+
+test "a marker is known once it has any result, even a missing one" {
+  pager.create("store")
+  expect found("m=A") fails UnknownMarker { name: "m" }
+  load_rows("p,m,")
+  expect found("m=A or m!=A") == ""
+}
+
+test "a correction to a bitmap of several pages writes only the pages that it changes" {
+  pager.create("store")
+  bits_in_page = 8 * layout.page_size
+  var rows = ""
+  for n in 0..bits_in_page + 2 { rows.add("{n},m,A\n") }
+  load_rows(rows)
+  before = read_catalog(pager.open("store")).page_numbers()
+
+  load_rows("{bits_in_page},m,T")
+  after = read_catalog(pager.open("store")).page_numbers()
+  expect after.count(number => not before.has(number)) == 2
+  expect found("m!=A") == "{bits_in_page}"
+}
+
+test "the file doesn't grow as calls are corrected again and again" {
+  pager.create("store")
+  for round in 0..30 { load_rows("p,m,variant{round}") }
+  expect Fs.files["store"].size <= 8 * layout.page_size
+}

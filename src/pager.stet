@@ -12,7 +12,7 @@ pub type Damage = not_a_store | header | page(Int) | contents
 pub Damage is Shown {
   fn text(self) -> LogLine {
     match self {
-      :not_a_store => "it isn't a seedbits store"
+      :not_a_store => "the file isn't a seedbits store"
       :header => "the store is damaged: neither copy of its header is whole"
       :page(number) => "the store is damaged: page {number} is missing or fails its checksum"
       :contents => "the store is damaged: its pages don't make sense together"

@@ -1,5 +1,8 @@
 // These tests run the real main on a simulated machine.
-import server/scenarios { CommandResult, read_file_bytes, run_command, start_command, write_file }
+import server/scenarios {
+  CommandResult, check_all_or_nothing, check_concurrent, read_file_bytes, run_command,
+  start_command, write_file,
+}
 
 const first_batch = "accession,marker,call\np,m,A\nq,m,T\nr,m,\np,n,G\nq,n,?\nr,n,C\n"
 
@@ -74,4 +77,45 @@ test "a reader that goes away ends the tool with 141" with scenarios {
     process.close_output()
     expect process.wait_for_exit(1m) == 141
   })
+}
+
+// Between them, these show every change that the tests below make.
+const reads: List<Text> = [
+  "search db m=A",
+  "search db m!=A",
+  "search db 'n=G or n!=G'",
+  "search db k=A",
+]
+
+test "whatever fails, a batch is whole or absent, and a saved one stays" with scenarios {
+  with_store(() => check_all_or_nothing("load db second.csv", reads: reads))
+}
+
+test "so is a batch that reuses freed pages" with scenarios {
+  with_store(() => {
+    expect run_command("load db second.csv").exit_code == 0
+    check_all_or_nothing("load db first.csv", reads: reads)
+  })
+}
+
+test "whatever fails, a deletion is whole or absent, and a saved one stays" with scenarios {
+  with_store(() => check_all_or_nothing("delete db p q", reads: reads))
+}
+
+test "whatever fails, a new store is whole or absent" with scenarios {
+  with_store(() => check_all_or_nothing("init new", reads: ["search new m=A"]))
+}
+
+table Concurrent | arguments: Str {
+  load_first     | "load db first.csv"
+  load_second    | "load db second.csv"
+  delete         | "delete db p"
+  search         | "search db 'm=A or n=C'"
+}
+
+test "two commands at once act as if one ran after the other" (
+  first: Concurrent,
+  second: Concurrent,
+) with scenarios {
+  with_store(() => check_concurrent(first.arguments, second.arguments, reads: reads))
 }

@@ -95,3 +95,15 @@ test "so it is after a run of power cuts, however they tear" (
 ) {
   check_saves(cuts.map(((tear, position)) => (Fault.power_cut(tear), Int(position))), seed)
 }
+
+test "so it is if the power fails while the run after a kill recovers" {
+  set_time_limit(120s)
+  pager.create("store")
+  save(1)
+  Disk.snapshot_at = each(0..positions)
+  save(2)
+  with Fs, Disk, FileInfo, FileControl = Disk.at_snapshot() {
+    is_saved = save_with_fault(3, :power_cut(each(0..40)), each(0..positions))
+    expect if is_saved { saved_version() == 3 } else { 1 <= saved_version() <= 3 }
+  }
+}

@@ -74,3 +74,19 @@ test "damage is reported" {
   for at in [20, page_size + 20] { flip_byte(at) }
   expect open("store") fails Damage.header
 }
+
+test "readers share the store, and keep writers out" {
+  create("store")
+  _reader = open("store")
+  _ = open("store")
+  expect io.lock("store", wait: 0s) fails io.Error { reason: :busy, .. }
+}
+
+test "a commit lasts even if the store's creator never synced its name" {
+  file = io.create_new("store", replacing: none)
+  file.add(Header {}.encode() + Header {}.encode())
+  file.sync()
+  save_root("one")
+  Disk.restart(0)
+  expect open("store").root == "one".bytes
+}

@@ -11,10 +11,11 @@ import ./store
 
 // Keeps a seed bank's genetic marker calls, and searches them.
 type Command =
-  | init(store: cli.File)                               // make an empty store
+  | init(store: cli.File)  // make an empty store
   | load(store: cli.File, batch: cli.FileOrDash, Load)  // save a CSV of accession,marker,call
-  | delete(store: cli.File, accessions: Accessions)     // delete accessions for good
-  | search(store: cli.File, query: Text)                // list matches, as for 'm1=A and not m2=T'
+  | delete(store: cli.File, accessions: Accessions)  // delete accessions for good
+  | search(store: cli.File, query: Text)  // list matches, as for 'm1=A and not m2=T'
+  | check(store: cli.File)  // look for damage, and say what the store holds
 
 data Load {
   missing: List<Text>,  // a call that means missing, besides a blank, ? and NA
@@ -56,6 +57,13 @@ fn run(command: Command) {
     :search(file, text) => {
       names = store.find(file.path(), query.parse(text))
       io.with_stdout(add => add(names))
+    }
+    :check(file) => {
+      summary = store.check(file.path())
+      markers = summary.markers.with_noun("marker", "markers")
+      Console.print(
+        "ok: {accessions_text(summary.accessions)}, {summary.deleted} deleted, {markers}"
+      )
     }
   }
 }

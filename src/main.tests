@@ -34,6 +34,7 @@ test "a curator loads, corrects, deletes and searches" with scenarios {
     expect run_command("delete db q") == printed("saved: 1 accession deleted\n")
     expect run_command("search db 'not (m=A and n=G)'") == printed("p\n")
     expect run_command("search db n=T") == printed("")
+    expect run_command("check db") == printed("ok: 3 accessions, 1 deleted, 3 markers\n")
   })
 }
 
@@ -71,6 +72,24 @@ test "a file that isn't a store is left alone" with scenarios {
   })
 }
 
+// The first batch fills pages 2 to 8: four variants, the names, the live bitmap and the root.
+test "damage to any page is reported, and never changes an answer" with scenarios {
+  with_store(() => {
+    var file = read_file_bytes("db") else panic("there's a store")
+    page = each(2..=8)
+    at = page * 4096 + each(0, 4095)
+    is_cut_short = each(false, true)
+    if is_cut_short { file.truncate(at) } else { file[at] ^= 1 }
+    write_file("db", file)
+
+    first_bad = if is_cut_short { 8 } else { page }
+    damaged = failed(3, "the store is damaged: page {first_bad} is missing or fails its checksum")
+    expect run_command("check db") == damaged
+    expect run_command("search db 'm!=A or n!=G'") == damaged
+    expect run_command("load db second.csv") == damaged
+  })
+}
+
 test "a reader that goes away ends the tool with 141" with scenarios {
   with_store(() => {
     process = start_command("search db m=A")
@@ -81,6 +100,7 @@ test "a reader that goes away ends the tool with 141" with scenarios {
 
 // Between them, these show every change that the tests below make.
 const reads: List<Text> = [
+  "check db",
   "search db m=A",
   "search db m!=A",
   "search db 'n=G or n!=G'",
@@ -103,7 +123,7 @@ test "whatever fails, a deletion is whole or absent, and a saved one stays" with
 }
 
 test "whatever fails, a new store is whole or absent" with scenarios {
-  with_store(() => check_all_or_nothing("init new", reads: ["search new m=A"]))
+  with_store(() => check_all_or_nothing("init new", reads: ["check new"]))
 }
 
 table Concurrent | arguments: Str {

@@ -124,3 +124,15 @@ pub fn find(path: Path, query: Query) -> Text {
   roster = read_roster(saved, catalog)
   roster.names_of(search.matching(query, columns, roster.live))
 }
+
+pub data Summary { accessions: Int, deleted: Int, markers: Int }
+
+// Reads every page that's in use, and fails if any is damaged.
+pub fn check(path: Path) -> Summary {
+  saved = pager.open(path)
+  catalog = read_catalog(saved)
+  for _, stored in catalog.markers { _ = read_column(saved, stored) }
+  roster = read_roster(saved, catalog)
+  accessions = roster.live.count()
+  Summary { accessions, deleted: roster.size - accessions, markers: catalog.markers.size }
+}

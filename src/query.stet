@@ -7,6 +7,7 @@
 // A query is parsed into a flat list and not a tree, so nothing recurses and it can nest to any
 // depth.
 import scan { Scanner }
+import ./batch
 
 // An operand is the position of an earlier step.
 pub type Step =
@@ -78,6 +79,18 @@ fn read_name(edit input: Scanner, what: Str) -> Text {
   name
 }
 
+// A search for `m=NA` would find nothing, which would read as "no call is missing".
+fn read_variant(edit input: Scanner) -> Text {
+  _ = input.skip_to_token()
+  start = input.offset()
+  variant = read_name(edit input, "a variant")
+  if batch.missing_calls.has(variant) {
+    fail input.error_at(start, "{variant} is a missing call, and not a variant")
+  }
+
+  variant
+}
+
 fn is_name_char(c: Char) -> Bool { Int(c) > 127 or name_bytes.has(u8(Int(c))) }
 
 // Reads the next word if it's this keyword, in either case.
@@ -104,7 +117,7 @@ fn Builder.read_operand(edit self, edit input: Scanner) {
   marker = read_name(edit input, "a marker")
   is_negated = input.eat_token("!=")
   if not is_negated and not input.eat_token("=") { fail input.error("expected = or !=") }
-  @steps.push(:has(marker, read_name(edit input, "a variant")))
+  @steps.push(:has(marker, read_variant(edit input)))
   if is_negated { @steps.push(:negation(@latest())) }
 
   while input.skip_to_token() == ')' {

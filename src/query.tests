@@ -43,6 +43,11 @@ test "a mistake is reported with its column" {
   expect parsed(`a="1`) == "5: expected a closing quote"
 }
 
+test "a missing call isn't something to compare with" {
+  expect parsed("a=NA") == "3: NA is a missing call, and not a variant"
+  expect parsed("a != ?") == "6: ? is a missing call, and not a variant"
+}
+
 test "nesting has no limit" {
   depth = 100_000
   expect parse("{"not (".repeat(depth)}a=1{")".repeat(depth)}").steps.size == depth + 1

@@ -1,7 +1,7 @@
 // Answers a query in three-valued logic, for 64 accessions at a time.
 import ./bitmap { Bitmap, has_bit }
 import ./column { Column }
-import ./query { Query, Step }
+import ./query { Query }
 
 // The columns of the markers that a query names.
 pub type Columns = Map<Text, Column>
@@ -42,6 +42,9 @@ pub spec fn truth(query: Query, at: Size, columns: Columns, accession: Size) -> 
   }
 }
 
+// The position of a word in a bitmap.
+type WordIndex = Int where 0 <= it < 1 << 50
+
 // The truths of 64 accessions. A bit that's in neither word is unknown. So a negation swaps the
 // words, and mustn't flip their bits.
 data Truths { yes: u64, no: u64 }
@@ -50,15 +53,40 @@ spec fn Truths.says(self, bit: bitmap.Bit, expected: Truth) -> Bool {
   has_bit(@yes, bit) == (expected is :yes) and has_bit(@no, bit) == (expected is :no)
 }
 
-fn compare(column: Column, variant: Text, index: Size) -> Truths {
+fn compare(column: Column, variant: Text, index: WordIndex) -> Truths {
+  claim every bit in 0..64 {
+    result.says(bit, truth_of_call(column, variant, 64 * index + bit))
+  }
+
   yes = if column.variants.get(variant) is some(carriers) { carriers.word(index) } else { 0 }
   var called: u64 = 0
-  for _, carriers in column.variants { called |= carriers.word(index) }
+  for _, carriers in column.variants {
+    invariant every bit in 0..64 {
+      has_bit(called, bit) == any name, done in column.variants {
+        not _rest.has(name) and has_bit(done.word(index), bit)
+      }
+    }
+
+    called |= carriers.word(index)
+  }
+
   Truths { yes, no: called & ~yes }
 }
 
-fn evaluate_step(step: Step, earlier: [Truths], columns: Columns, index: Size) -> Truths {
-  match step {
+spec fn are_right(results: [Truths], query: Query, columns: Columns, index: WordIndex) -> Bool {
+  every at in 0..results.size, bit in 0..64 {
+    results[at].says(bit, truth(query, at, columns, 64 * index + bit))
+  }
+}
+
+// Evaluates the step that comes after those whose results are `earlier`.
+fn evaluate_step(query: Query, earlier: [Truths], columns: Columns, index: WordIndex) -> Truths {
+  proved require earlier.size < query.steps.size and are_right(earlier, query, columns, index)
+  claim every bit in 0..64 {
+    result.says(bit, truth(query, earlier.size, columns, 64 * index + bit))
+  }
+
+  match query.steps[earlier.size] {
     :has(marker, variant) => {
       column = columns.get(marker) else return Truths { yes: 0, no: 0 }
       compare(column, variant, index)
@@ -76,15 +104,90 @@ fn evaluate_step(step: Step, earlier: [Truths], columns: Columns, index: Size) -
 }
 
 // Returns the truths of the whole query, for the accessions in word `index` of the bitmaps.
-fn evaluate(query: Query, columns: Columns, index: Size) -> Truths {
+fn evaluate(query: Query, columns: Columns, index: WordIndex) -> Truths {
+  claim every bit in 0..64 {
+    result.says(bit, truth(query, query.steps.size - 1, columns, 64 * index + bit))
+  }
+
   var results = List<Truths>()
-  for step in query.steps { results.push(evaluate_step(step, results, columns, index)) }
+  for at in 0..query.steps.size {
+    invariant results.size == at
+    invariant are_right(results, query, columns, index)
+
+    results.push(evaluate_step(query, results, columns, index))
+  }
+
   results[results.size - 1]
 }
 
 // Returns the accessions in `live` that are known to satisfy the query.
 pub fn matching(query: Query, columns: Columns, live: Bitmap) -> Bitmap {
+  claim every accession: Size {
+    result.has(accession)
+      == (live.has(accession) and truth(query, query.steps.size - 1, columns, accession) is :yes)
+  }
+
   var words = List<u64>()
   for index, word in live.words { words.push(word & evaluate(query, columns, index).yes) }
   Bitmap { words }
+}
+
+// What the query would say of a sample whose real variant at every marker is given.
+spec fn really_holds(query: Query, at: Size, real: Map<Text, Text>) -> Bool {
+  decreases at
+
+  if at >= query.steps.size { return false }
+  match query.steps[at] {
+    :has(marker, variant) => real.get(marker) is some(carried) and carried == variant
+    :negation(operand) => not really_holds(query, operand, real)
+    :both(left, right) => really_holds(query, left, real) and really_holds(query, right, real)
+    :either(left, right) => really_holds(query, left, real) or really_holds(query, right, real)
+  }
+}
+
+// `real` agrees with each call that's known, and may have anything where a call is missing.
+spec fn fits_the_calls(real: Map<Text, Text>, columns: Columns, accession: Size) -> Bool {
+  every marker, column in columns {
+    every variant, carriers in column.variants {
+      if carriers.has(accession) { real.get(marker) is some(carried) and carried == variant }
+    }
+  }
+}
+
+// Whatever its missing calls turn out to be, a sample that's found really does satisfy the query.
+pub proof fn no_sample_is_found_by_a_guess(
+  query: Query,
+  columns: Columns,
+  live: Bitmap,
+  accession: Size,
+  real: Map<Text, Text>,
+) {
+  require fits_the_calls(real, columns, accession)
+  claim if matching(query, columns, live).has(accession) {
+    really_holds(query, query.steps.size - 1, real)
+  }
+
+  known_truths_are_real(query, query.steps.size - 1, columns, accession, real)
+}
+
+proof fn known_truths_are_real(
+  query: Query,
+  at: Size,
+  columns: Columns,
+  accession: Size,
+  real: Map<Text, Text>,
+) {
+  require at < query.steps.size, fits_the_calls(real, columns, accession)
+  decreases at
+  claim if truth(query, at, columns, accession) is :yes { really_holds(query, at, real) }
+  claim if truth(query, at, columns, accession) is :no { not really_holds(query, at, real) }
+
+  match query.steps[at] {
+    :has(_, _) => {}
+    :negation(operand) => known_truths_are_real(query, operand, columns, accession, real)
+    :both(left, right) | :either(left, right) => {
+      known_truths_are_real(query, left, columns, accession, real)
+      known_truths_are_real(query, right, columns, accession, real)
+    }
+  }
 }

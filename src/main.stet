@@ -42,6 +42,12 @@ fn read_batch(file: cli.FileOrDash, options: Load) -> Batch {
 // Input is read before the store is locked, and output is written after, so one seedbits can be
 // piped into another.
 fn run(command: Command) {
+  // Nothing is reported as saved until its commit has finished.
+  claim before report_saved(_) { pager.Transaction.commit returned _ }
+
+  // A batch is one commit, so it can't be saved in part.
+  claim pager.Transaction.commit.calls.size <= 1
+
   match command {
     :init(file) => pager.create(file.path())
     :load(file, input, options) => {

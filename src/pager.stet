@@ -95,6 +95,13 @@ pub fn Pager.read(self, link: PageRef) -> List<u8> {
   page
 }
 
+// No write has failed, and each has been followed by a sync.
+spec fn is_all_synced() -> Bool {
+  io.File.write_at never failed
+    and io.File.sync returned _
+    and after io.File.write_at returned _ { io.File.sync returned _ }
+}
+
 // Makes `header` durable in both copies, beginning with the one given.
 fn publish(file: io.File, header: Header, start_with: HeaderCopy) {
   page = header.encode()
@@ -118,19 +125,36 @@ pub type Transaction {
 // Recovers from any earlier crash, and starts a transaction. The pager must come from
 // `open_to_write`. `reachable` is every page that the root refers to, and all others are reused.
 pub fn Pager.begin(take self, reachable: [PageNumber]) -> Transaction {
-  var in_use = BitSet.of([0, 1])
+  claim if succeeds {
+    every number in reachable { result.in_use.has(number) }
+  }
+
+  claim if succeeds {
+    every number in old @root_pages { result.in_use.has(number) }
+  }
+
+  // Recovery cuts off nothing that's in use.
+  claim before io.File.resize(_, size) {
+    every number in old @root_pages + reachable { (number + 1) * page_size <= size }
+  }
+
+  var in_use = BitSet.new(), end: Size = layout.header_copies
   for number in @root_pages + reachable {
     if number >= @page_count { fail Damage.page(number) }
     in_use.add(number)
+    end = max(end, number + 1)
   }
 
-  @recover(end: (in_use.last() else panic("the header's pages are in use")) + 1)
+  @recover(end)
   Transaction { saved: self, in_use }
 }
 
 // Makes sure that the disk can only come back to the state that was read, since the pages of any
 // other are about to be reused. Being stopped partway through does no harm.
 fn Pager.recover(self, end: Size) {
+  claim before write_header_copy(_, _, _) { is_all_synced() }
+  claim before io.File.resize(_, _) { write_header_copy.calls.size == 2 and is_all_synced() }
+
   // A killed writer may have left one copy unsynced. It has to be safe before the other is touched.
   @file.sync()
 
@@ -146,6 +170,16 @@ fn Pager.recover(self, end: Size) {
 pub fn Transaction.write(edit self, page: [u8]) -> PageRef {
   require page.size == page_size
 
+  // It overwrites no header, no page of the saved state, and none that it wrote earlier.
+  claim before io.File.write_at(_, at, data) {
+    at % page_size == 0
+      and data.size == page_size
+      and at / page_size >= old @next_free
+      and not (old @in_use).has(at / page_size)
+  }
+
+  claim if succeeds { result.number < @next_free }
+
   var number = @next_free
   while @in_use.has(number) { number += 1 }
   @next_free = number + 1
@@ -156,6 +190,15 @@ pub fn Transaction.write(edit self, page: [u8]) -> PageRef {
 // Replaces the root. If this returns, the new state is durable. If it fails or is stopped, the file
 // has either the old state or the new one.
 pub fn Transaction.commit(take self, root: [u8]) {
+  // A header is never written while an earlier write, even the other copy, could still be lost.
+  claim before write_header_copy(_, _, _) { is_all_synced() }
+  claim if succeeds { write_header_copy.calls.size == 2 and is_all_synced() }
+
+  // It never overwrites the saved state.
+  claim before io.File.write_at(_, at, _) {
+    at < layout.header_copies * page_size or not (old @in_use).has(at / page_size)
+  }
+
   // Each page links to the next one's checksum, so the last is written first.
   var next: PageRef? = none
   for index in reverse 0..root.size.ceil_div(layout.chain_capacity) {

@@ -41,15 +41,29 @@ fn Roster.append(edit self, name: Str) -> Size {
 // Returns how many of the accessions weren't deleted already. It refuses a name that was never
 // loaded, and then deletes nothing.
 pub fn Roster.delete(edit self, names: [Text]) -> Size {
-  var unseen = Set.of(names), doomed = List<Size>()
-  for accession, name in @names.lines() {
-    if unseen.swap_remove(name) and @live.has(accession) { doomed.push(accession) }
+  // The accessions with these names are gone, no others are, and none comes back.
+  claim if succeeds {
+    every accession, name in (old @names).lines() {
+      @live.has(accession) == ((old @live).has(accession) and not names.has(name))
+    }
   }
 
-  if names.first_where(name => unseen.has(name)) is some(name) { fail Refusal.unknown(name) }
-  for accession in doomed { @live.remove(accession) }
+  claim if fails { self == old self }
 
-  doomed.size
+  wanted = Set.of(names)
+  var seen = Set<Text>(), remaining = copy @live
+  for accession, name in @names.lines() {
+    if wanted.has(name) {
+      _ = seen.add(name)
+      remaining.remove(accession)
+    }
+  }
+
+  if names.first_where(name => not seen.has(name)) is some(name) { fail Refusal.unknown(name) }
+
+  count = @live.count() - remaining.count()
+  @live = remaining
+  count
 }
 
 // Returns the names of these accessions, one to a line, in the order that they were first loaded.

@@ -61,8 +61,14 @@ fn run(command: Command) {
       report_saved("{accessions_text(count)} deleted")
     }
     :search(file, text) => {
-      names = store.find(file.path(), query.parse(text))
-      io.with_stdout(add => add(names))
+      found = store.find(file.path(), query.parse(text))
+
+      // Every known call differs from a mistyped variant, so `!=` would quietly find too much.
+      for (marker, variant) in found.unseen {
+        io.print_error("seedbits: warning: no call at {marker} is {variant}")
+      }
+
+      io.with_stdout(add => add(found.names))
     }
     :check(file) => {
       summary = store.check(file.path())

@@ -33,7 +33,7 @@ test "a curator loads, corrects, deletes and searches" with scenarios {
     expect run_command("search db 'not (m=A and n=G)'") == printed("p\nq\n")
     expect run_command("delete db q") == printed("saved: 1 accession deleted\n")
     expect run_command("search db 'not (m=A and n=G)'") == printed("p\n")
-    expect run_command("search db n=T") == printed("")
+    expect run_command("search db 'n=G and m=A'") == printed("")
     expect run_command("check db") == printed("ok: 3 accessions, 1 deleted, 3 markers\n")
   })
 }
@@ -44,6 +44,14 @@ test "a batch can come from standard input, with the lab's own word for missing"
     expect run_command("load db - --missing=--", input)
       == printed("saved: 1 result for 1 accession\n")
     expect run_command("search db m!=A") == printed("")
+  })
+}
+
+test "a variant that no call has gets a warning, as it may be mistyped" with scenarios {
+  with_store(() => {
+    stderr = "seedbits: warning: no call at m is a\n"
+    expect run_command("search db m=a") == CommandResult { stderr }
+    expect run_command("search db 'm!=a or m!=a'") == CommandResult { stdout: "p\nq\n", stderr }
   })
 }
 

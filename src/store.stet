@@ -109,20 +109,24 @@ pub fn delete(path: Path, names: [Text]) -> Size {
 
 pub data UnknownMarker { name: Text }
 
-// Returns the names of the accessions that are known to satisfy the query, one to a line.
-pub fn find(path: Path, query: Query) -> Text {
+pub data Found {
+  names: Text,                // the accessions that are known to satisfy the query, one to a line
+  unseen: Set<(Text, Text)>,  // each marker and variant in the query that no call has
+}
+
+pub fn find(path: Path, query: Query) -> Found {
   saved = pager.open(path)
   catalog = read_catalog(saved)
-  var columns = Columns()
+  var columns = Columns(), unseen = Set<(Text, Text)>()
   for step in query.steps {
-    if step is :has(marker, _) and not columns.has(marker) {
-      stored = catalog.markers.get(marker) else fail UnknownMarker { name: marker }
-      columns[marker] = read_column(saved, stored)
-    }
+    :has(marker, variant) = step else continue
+    stored = catalog.markers.get(marker) else fail UnknownMarker { name: marker }
+    if not stored.has(variant) { _ = unseen.add((marker, variant)) }
+    if not columns.has(marker) { columns[marker] = read_column(saved, stored) }
   }
 
   roster = read_roster(saved, catalog)
-  roster.names_of(search.matching(query, columns, roster.live))
+  Found { names: roster.names_of(search.matching(query, columns, roster.live)), unseen }
 }
 
 pub data Summary { accessions: Int, deleted: Int, markers: Int }

@@ -6,7 +6,7 @@ with Fs, Disk, FileInfo, FileControl = FakeDisk.new()
 
 fn load_rows(rows: Str) { load("store", parse_batch("accession,marker,call\n{rows}")) }
 
-fn found(text: Str) -> Text { find("store", query.parse(text)).lines().join(" ") }
+fn found(text: Str) -> Text { find("store", query.parse(text)).names.lines().join(" ") }
 
 test "batches add up, and a correction replaces one call" {
   pager.create("store")

@@ -19,3 +19,22 @@
 5. Whenever the process is killed, even during recovery, each batch is whole or absent.
 6. A batch that was reported as saved is still there.
 7. A damaged file is reported, and never gives a wrong answer.
+
+## Other rules that a user would notice
+- An accession that was never tested at a marker is unknown there, like one whose call is missing.
+- Names are case-sensitive. In a batch, spaces around them are dropped, and a control character or a
+  blank accession or marker is refused. A query's keywords and a batch's headings may be in any case.
+- A call is one opaque name, so `A/T` differs from `A`, and from `T/A`.
+- A batch's columns may be in any order, and others are ignored. One bad line refuses the batch.
+- Within a batch, the last result for an accession and a marker counts.
+- A query is refused if it names a marker that no batch had, or compares with `?` or `NA`. A variant
+  that no stored call has gets a warning, and the search goes ahead.
+- A search lists accessions in the order that they were first loaded. Finding none exits with 0.
+- Deleting a name that was never loaded refuses the whole command. Deleting one twice is harmless.
+- A deleted accession's name and calls are hidden, but stay in the file.
+- Only `init` makes a store, and it refuses a path that's taken.
+- Searches and checks share the store and never write to it. A load or a deletion waits to have it
+  alone.
+- The space that an unfinished batch took is given back by the next load or deletion.
+- One damaged copy of the header isn't reported, since a power cut can leave that. The next load or
+  deletion mends it.

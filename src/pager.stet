@@ -22,6 +22,8 @@ pub Damage is Shown {
 
 type HeaderCopy = first | second
 
+const header_bytes = layout.header_copies * page_size
+
 // An open store, as of its last commit. It holds the file's lock until it's dropped.
 pub type Pager {
   file: io.File,
@@ -102,6 +104,10 @@ spec fn is_all_synced() -> Bool {
     and after io.File.write_at returned _ { io.File.sync returned _ }
 }
 
+spec fn has_written_both_copies() -> Bool {
+  io.File.write_at(_, 0, _) returned _ and io.File.write_at(_, page_size, _) returned _
+}
+
 // Makes `header` durable in both copies, beginning with the one given.
 fn publish(file: io.File, header: Header, start_with: HeaderCopy) {
   page = header.encode()
@@ -152,8 +158,11 @@ pub fn Pager.begin(take self, reachable: [PageNumber]) -> Transaction {
 // Makes sure that the disk can only come back to the state that was read, since the pages of any
 // other are about to be reused. Being stopped partway through does no harm.
 fn Pager.recover(self, end: Size) {
-  claim before write_header_copy(_, _, _) { is_all_synced() }
-  claim before io.File.resize(_, _) { write_header_copy.calls.size == 2 and is_all_synced() }
+  claim before io.File.write_at(_, at, _) {
+    if at < header_bytes { is_all_synced() }
+  }
+
+  claim before io.File.resize(_, _) { has_written_both_copies() and is_all_synced() }
 
   // A killed writer may have left one copy unsynced. It has to be safe before the other is touched.
   @file.sync()
@@ -191,12 +200,15 @@ pub fn Transaction.write(edit self, page: [u8]) -> PageRef {
 // has either the old state or the new one.
 pub fn Transaction.commit(take self, root: [u8]) {
   // A header is never written while an earlier write, even the other copy, could still be lost.
-  claim before write_header_copy(_, _, _) { is_all_synced() }
-  claim if succeeds { write_header_copy.calls.size == 2 and is_all_synced() }
+  claim before io.File.write_at(_, at, _) {
+    if at < header_bytes { is_all_synced() }
+  }
+
+  claim if succeeds { has_written_both_copies() and is_all_synced() }
 
   // It never overwrites the saved state.
   claim before io.File.write_at(_, at, _) {
-    at < layout.header_copies * page_size or not (old @in_use).has(at / page_size)
+    at < header_bytes or not (old @in_use).has(at / page_size)
   }
 
   // Each page links to the next one's checksum, so the last is written first.

@@ -112,6 +112,8 @@ fn evaluate(query: Query, columns: Columns, index: WordIndex) -> Truths {
   var results = List<Truths>()
   for at in 0..query.steps.size {
     invariant results.size == at
+
+    // A step's operands come before it, so they're already right.
     invariant are_right(results, query, columns, index)
 
     results.push(evaluate_step(query, results, columns, index))

@@ -36,5 +36,7 @@
 - Searches and checks share the store and never write to it. A load or a deletion waits to have it
   alone.
 - The space that an unfinished batch took is given back by the next load or deletion.
-- One damaged copy of the header isn't reported, since a power cut can leave that. The next load or
-  deletion mends it.
+- One copy of the header that's damaged or out of date isn't reported, since a power cut can leave
+  that. The newest whole copy counts, and the next load or deletion mends the other.
+- A store from before headers had a generation still opens, and gets one at its next commit. Until
+  then its first whole copy counts. After that, the earlier program calls its header damaged.

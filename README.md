@@ -40,9 +40,9 @@ and 3 if a file can't be read or written, or is damaged. A load or a deletion th
 A store is one file of 4,096-byte pages, each of which has a checksum. Pages 0 and 1 are copies of
 the header, which leads to a catalog of every bitmap's pages. A batch writes the pages that it
 changes, and a new catalog, to free pages. It syncs them, and then writes and syncs each copy of the
-header in turn. So there's no log to replay. To recover, the next writer writes the header again,
-and cuts off the unused pages at the end. src/layout.stet has the format, and src/pager.stet the
-protocol.
+header in turn, with the next generation number. The newest whole copy counts, so there's no log to
+replay. To recover, the next writer writes the header again, and cuts off the unused pages at the
+end. src/layout.stet has the format, and src/pager.stet the protocol.
 
 A bitmap page covers 32,768 accessions, and each variant takes at least one. So a million accessions
 at 20 markers with three variants each take 16 MB, but 400 accessions at 50,000 such markers take

@@ -107,3 +107,21 @@ test "so it is if the power fails while the run after a kill recovers" {
     expect if is_saved { saved_version() == 3 } else { 1 <= saved_version() <= 3 }
   }
 }
+
+test "a commit that's in just one copy of the header survives a fault while the other is mended" {
+  set_time_limit(120s)
+  pager.create("store")
+  save(1)
+  before = copy Fs.files["store"]
+  save(2)
+
+  // The disk lost this write, though it said that it was synced.
+  start = each(0, page_size)
+  file = io.open_to_write("store")
+  file.write_at(start, before[start..start + page_size])
+  file.sync()
+
+  fault = if each(true, false) { Fault.disk_error } else { Fault.power_cut(each(0..10)) }
+  is_saved = save_with_fault(3, fault, each(0..positions))
+  expect if is_saved { saved_version() == 3 } else { 2 <= saved_version() <= 3 }
+}

@@ -57,17 +57,26 @@ pub fn ChainPage.decode(page: [u8]) -> ChainPage {
   ChainPage { next: link_at(page, 0), bytes: page[link_size..] }
 }
 
-// A header page has this text, the root's size in 8 bytes, a link to the root's first page, and a
-// checksum of all those.
+// A header page has this text, the root's size in 8 bytes, a link to the root's first page, a
+// checksum in 4 bytes, and the generation in 8.
 pub const signature = "seedbits store 1"
 
-pub data Header { root_size: Size = 0, root: PageRef? = none }
+const generation_offset = signature.size + 8 + link_size + 4
+
+// The generation counts commits, so it tells which of two whole copies is newer.
+pub data Header { root_size: Size = 0, root: PageRef? = none, generation: Size = 0 }
 
 pub fn Header.encode(self) -> List<u8> {
   var page = copy signature.bytes
   page.put_le64(u64(@root_size))
   put_link(edit page, @root)
-  page.put_le32(checksum(page))
+
+  // Headers had no generation at first, and zeros in its place. The checksum leaves out a
+  // generation of 0, so those are still whole.
+  var covered = copy page
+  if @generation > 0 { covered.put_le64(u64(@generation)) }
+  page.put_le32(checksum(covered))
+  page.put_le64(u64(@generation))
   padded(page)
 }
 
@@ -75,6 +84,7 @@ pub fn Header.encode(self) -> List<u8> {
 pub fn Header.decode(page: [u8]) -> Header? {
   if page.size != page_size { return none }
   root_size = try Size.of(try Int.of(page.load_le64(signature.size)))
-  header = Header { root_size, root: link_at(page, signature.size + 8) }
+  generation = try Size.of(try Int.of(page.load_le64(generation_offset)))
+  header = Header { root_size, root: link_at(page, signature.size + 8), generation }
   if header.encode() == page { header } else { none }
 }

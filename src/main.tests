@@ -98,6 +98,22 @@ test "damage to any page is reported, and never changes an answer" with scenario
   })
 }
 
+test "a deletion stays if the disk loses its write of one copy of the header" with scenarios {
+  with_store(() => {
+    before = read_file_bytes("db") else panic("there's a store")
+    expect run_command("delete db q") == printed("saved: 1 accession deleted\n")
+    var file = read_file_bytes("db") else panic("there's a store")
+    start = each(0, 4096)
+    for at in start..start + 4096 { file[at] = before[at] }
+    write_file("db", file)
+
+    expect run_command("search db m=T") == printed("")
+    expect run_command("check db") == printed("ok: 2 accessions, 1 deleted, 2 markers\n")
+    expect run_command("load db second.csv").exit_code == 0
+    expect run_command("search db m=T") == printed("p\n")
+  })
+}
+
 test "a reader that goes away ends the tool with 141" with scenarios {
   with_store(() => {
     process = start_command("search db m=A")

@@ -2,7 +2,8 @@
 //
 // A transaction never writes to a page that the saved state uses. It writes its pages to free ones,
 // syncs them, and only then points the header at them. The header's two copies are written and
-// synced one at a time, so a crash can tear at most one of them. The first whole copy counts.
+// synced one at a time, so a crash can tear at most one of them. The newest whole copy counts, so
+// it also does no harm if the disk loses one of those writes.
 import bitset { BitSet }
 import io
 import ./layout { ChainPage, Header, PageNumber, PageRef, page_size }
@@ -29,7 +30,7 @@ pub type Pager {
   file: io.File,
   pub readonly page_count: Size,
   header: Header,
-  torn_copy: HeaderCopy?,
+  spare_copy: HeaderCopy,  // The other copy has `header`. This one may be torn or older.
   pub readonly root: List<u8> = [],
   root_pages: List<PageNumber> = [],
 }
@@ -59,22 +60,22 @@ fn read_saved_state(take file: io.File) -> Pager {
   first_page = file.read_exact(0, page_size) else []
   first = Header.decode(first_page)
   second = Header.decode(file.read_exact(page_size, page_size) else [])
-  header = first else second else {
+  header = newest(first, second) else {
     fail if first_page.starts_with(layout.signature) { Damage.header } else { Damage.not_a_store }
   }
 
-  torn_copy: HeaderCopy? = if first is none {
-    :first
-  } else if second is none {
-    :second
-  } else {
-    none
-  }
-
+  spare_copy: HeaderCopy = if second == header { :first } else { :second }
   page_count = file.size() / page_size
-  var pager = Pager { file, page_count, header, torn_copy }
+  var pager = Pager { file, page_count, header, spare_copy }
   pager.read_root()
   pager
+}
+
+// Two copies of one generation only differ in a store from before there were generations. The first
+// counts then, since a commit writes it first.
+fn newest(first: Header?, second: Header?) -> Header? {
+  if first is some(a) and second is some(b) and b.generation > a.generation { return second }
+  first else second
 }
 
 fn Pager.read_root(edit self) {
@@ -168,8 +169,8 @@ fn Pager.recover(self, end: Size) {
   @file.sync()
 
   // The copies are written even if they look right, because bytes whose sync failed still read back
-  // from the cache. A torn copy goes first, so that the only whole one is never at risk.
-  publish(@file, @header, start_with: @torn_copy else :first)
+  // from the cache. A torn or older copy goes first, so that the only good one is never at risk.
+  publish(@file, @header, start_with: @spare_copy)
 
   // This drops the free pages at the end, including any that an unfinished transaction added.
   @file.resize(end * page_size)
@@ -211,6 +212,8 @@ pub fn Transaction.commit(take self, root: [u8]) {
     at < header_bytes or not (old @in_use).has(at / page_size)
   }
 
+  generation = Size.of(@saved.header.generation + 1) else fail Damage.contents
+
   // Each page links to the next one's checksum, so the last is written first.
   var next: PageRef? = none
   for index in reverse 0..root.size.ceil_div(layout.chain_capacity) {
@@ -219,5 +222,5 @@ pub fn Transaction.commit(take self, root: [u8]) {
   }
 
   @saved.file.sync()
-  publish(@saved.file, Header { root_size: root.size, root: next }, start_with: :first)
+  publish(@saved.file, Header { root_size: root.size, root: next, generation }, start_with: :first)
 }

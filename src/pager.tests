@@ -65,6 +65,42 @@ test "either copy of the header is enough, and the next writer mends the other" 
   expect Fs.files["store"] == before
 }
 
+fn put_header(which: HeaderCopy, header: Header) {
+  for at, byte in header.encode() { Fs.files["store"][Int(which) * page_size + at] = byte }
+}
+
+test "the newer copy of the header counts, and the next writer mends the older" {
+  create("store")
+  save_root("one")
+  older = open("store").header
+  save_root("two")
+  before = copy Fs.files["store"]
+  put_header(each(HeaderCopy.all), older)
+  expect open("store").root == "two".bytes
+
+  _ = open_to_write("store").begin([])
+  expect Fs.files["store"] == before
+}
+
+test "the first copy counts in a store from before there were generations, until its next commit" {
+  create("store")
+  save_root("one")
+  put_header(:first, Header { ..open("store").header, generation: 0 })
+  put_header(:second, Header {})
+  older = open("store").header
+  expect open("store").root == "one".bytes
+
+  save_root("two")
+  put_header(:first, older)
+  expect open("store").root == "two".bytes
+}
+
+test "a generation never wraps around" {
+  create("store")
+  put_header(:first, Header { generation: 1 << 56 })
+  expect save_root("one") fails Damage.contents
+}
+
 test "damage is reported" {
   create("store")
   save_root("one")

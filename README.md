@@ -33,8 +33,10 @@ one of `()=!"`, or is `not`, and double any quote inside it. A search lists the 
 the query is known to be true, by SQL's three-valued logic.
 
 **The exit code** is 1 for a request that's refused and changes nothing, 2 for a wrong command line,
-and 3 if a file can't be read or written, or is damaged. A load or a deletion that doesn't print
-`saved` is whole or absent, and is safe to run again.
+and 3 if a file or standard output can't be read or written, or the store is damaged. It's 141 if the
+output's reader goes away, as after `| head`, 102 if memory runs out, and 101 for a bug. A load or a
+deletion that doesn't print `saved` is whole or absent, and is safe to run again. If it's only that
+line that can't be written, the message says that the change was saved.
 
 ## How it's stored
 A store is one file of 4,096-byte pages, each of which has a checksum. Pages 0 and 1 are copies of

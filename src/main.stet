@@ -68,21 +68,27 @@ fn run(command: Command) {
         io.print_error("seedbits: warning: no call at {marker} is {variant}")
       }
 
-      io.with_stdout(add => add(found.names))
+      print(found.names)
     }
     :check(file) => {
       summary = store.check(file.path())
       markers = summary.markers.with_noun("marker", "markers")
-      Console.print(
-        "ok: {accessions_text(summary.accessions)}, {summary.deleted} deleted, {markers}"
-      )
+      print("ok: {accessions_text(summary.accessions)}, {summary.deleted} deleted, {markers}\n")
     }
   }
 }
 
 fn accessions_text(count: Int) -> Text { count.with_noun("accession", "accessions") }
 
-fn report_saved(summary: Str) { Console.print("saved: {summary}") }
+// Unlike `Console.print`, this fails if the output is lost.
+fn print(text: Str) { io.with_stdout(add => add(text)) }
+
+// The change is durable, but the line that says so couldn't be printed.
+data Unreported { cause: io.Error }
+
+fn report_saved(summary: Str) {
+  print("saved: {summary}\n") catch cause { fail Unreported { cause } }
+}
 
 // Prints the message on standard error, with any control characters escaped, and returns the code.
 fn report_error(exit_code: u8, message: Str) -> u8 {
@@ -90,7 +96,12 @@ fn report_error(exit_code: u8, message: Str) -> u8 {
 }
 
 fn main() -> u8 {
-  command = cli.read<Command>("seedbits") catch e { return cli.report(e) }
+  command = cli.read<Command>("seedbits", prints_help: false) catch e {
+    exit_code = cli.report(e)
+    if Stdout.flush() is :done { return exit_code }
+    return report_error(file_trouble, "the help couldn't be printed")
+  }
+
   run(command) catch failure {
     return match failure {
       batch.BadLine(bad) => report_error(refused, "line {bad.line}: {bad.problem}")
@@ -100,6 +111,7 @@ fn main() -> u8 {
       roster.Refusal(:unknown(name)) => report_error(refused, "there's no accession called {name}")
       store.UnknownMarker(marker) => report_error(refused, "there's no marker called {marker.name}")
       pager.Damage(damage) => report_error(file_trouble, "{damage}")
+      Unreported(e) => report_error(file_trouble, "the change was saved, but: {e.cause}")
       io.Error(e) => report_error(file_trouble, "{e}")
     }
   }

@@ -116,7 +116,7 @@ test "a deletion stays if the disk loses its write of one copy of the header" wi
 
 test "a reader that goes away ends the tool with 141" with scenarios {
   with_store(() => {
-    process = start_command("search db m=A")
+    process = start_command(each("search db m=A", "check db", "load db second.csv", "delete db p"))
     process.close_output()
     expect process.wait_for_exit(1m) == 141
   })

@@ -42,5 +42,25 @@ expect_exit 1 "$PROGRAM" search db 'm='
 expect_exit 3 "$PROGRAM" search missing m=A
 expect_text err 'no such file or folder'
 
+# Output that can't be written is trouble with a file, and the message says if a change was saved.
+to_full_disk() { "$PROGRAM" "$@" > /dev/full; }
+printf 'accession,marker,call\nt,k,A\nu,k,A\n' > more.csv
+expect_exit 3 to_full_disk load db more.csv
+expect_text err 'seedbits: the change was saved, but: "standard output": the disk is full'
+expect_exit 3 to_full_disk delete db t
+expect_text err 'the change was saved'
+expect_exit 0 "$PROGRAM" search db k=A
+echo u | diff - out
+for command in 'search db k=A' 'check db'; do
+  expect_exit 3 to_full_disk $command
+  expect_text err 'seedbits: "standard output": the disk is full'
+done
+expect_exit 3 to_full_disk --help
+
+# With its output closed, the store mustn't take that descriptor and have the report written into it.
+expect_exit 3 sh -c '"$0" delete db u >&- 2>&-' "$PROGRAM"
+expect_exit 0 "$PROGRAM" check db
+expect_text out 'ok: 3 accessions, 3 deleted, 3 markers'
+
 expect_exit 0 "$PROGRAM" --help
 expect_text out usage

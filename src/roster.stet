@@ -13,13 +13,20 @@ pub fn Roster.new(take names: Text = "", take live: Bitmap = Bitmap {}) -> Roste
   Roster { names, size, live }
 }
 
+// Returns each accession's name. `lines` won't do, as it drops a byte order mark from the first.
+fn Roster.list(self) -> List<Str> {
+  var names = @names.split('\n').list()
+  _ = names.pop()
+  names
+}
+
 // Returns the number of each name, and adds those that are new. It refuses a deleted one.
 pub fn Roster.enroll(edit self, wanted: Names) -> List<Size> {
   // No deleted accession comes back, and no other is lost.
   claim every accession in 0..old @size { @live.has(accession) == (old @live).has(accession) }
 
   var existing = List<Size?>.filled(wanted.list.size, none)
-  for accession, name in @names.lines() {
+  for accession, name in @list() {
     position = wanted.find(name) else continue
     if not @live.has(accession) { fail Refusal.deleted(name) }
     existing[position] = accession
@@ -43,7 +50,7 @@ fn Roster.append(edit self, name: Str) -> Size {
 pub fn Roster.delete(edit self, names: [Text]) -> Size {
   // The accessions with these names are gone, no others are, and none comes back.
   claim if succeeds {
-    every accession, name in (old @names).lines() {
+    every accession, name in (old self).list() {
       @live.has(accession) == ((old @live).has(accession) and not names.has(name))
     }
   }
@@ -52,7 +59,7 @@ pub fn Roster.delete(edit self, names: [Text]) -> Size {
 
   wanted = Set.of(names)
   var seen = Set<Text>(), remaining = copy @live
-  for accession, name in @names.lines() {
+  for accession, name in @list() {
     if wanted.has(name) {
       _ = seen.add(name)
       remaining.remove(accession)
@@ -69,7 +76,7 @@ pub fn Roster.delete(edit self, names: [Text]) -> Size {
 // Returns the names of these accessions, one to a line, in the order that they were first loaded.
 pub fn Roster.names_of(self, accessions: Bitmap) -> Text {
   var text = ""
-  for accession, name in @names.lines() {
+  for accession, name in @list() {
     if accessions.has(accession) { text.add("{name}\n") }
   }
 

@@ -54,3 +54,15 @@ test "the file doesn't grow as calls are corrected again and again" {
   for round in 0..30 { load_rows("p,m,variant{round}") }
   expect Fs.files["store"].size <= 8 * layout.page_size
 }
+
+test "a first name that starts with a byte order mark is a name like any other" {
+  pager.create("store")
+  load_rows("\u{feff}p,m,A\np,m,T")
+  load_rows("\u{feff}p,m,C")
+  expect found("m=A") == ""
+  expect find("store", query.parse("m=C")).names == "\u{feff}p\n"
+
+  expect delete("store", ["\u{feff}p"]) == 1
+  expect load_rows("\u{feff}p,m,T") fails roster.Refusal.deleted("\u{feff}p")
+  expect found("m!=A") == "p"
+}

@@ -6,9 +6,19 @@ import ./pager { Pager, Transaction }
 pub data Blob { size: Size = 0, pages: List<PageRef?> = [] }
   where pages.size == size.ceil_div(page_size)
 
-pub fn Blob.page_numbers(self) -> List<PageNumber> { @pages.filter_map(link => link?.number) }
+pub spec fn Blob.uses_page(self, number: Int) -> Bool {
+  any page in @pages { page is some(link) and link.number == number }
+}
+
+pub fn Blob.page_numbers(self) -> List<PageNumber> {
+  claim every number: PageNumber { result.has(number) == @uses_page(number) }
+
+  @pages.filter_map(link => link?.number)
+}
 
 pub fn Blob.read(self, from: Pager) -> List<u8> {
+  claim before Pager.read(_, link) { @uses_page(link.number) }
+
   var bytes = List<u8>()
   for page in @pages {
     if page is some(link) { bytes.extend(from.read(link)) } else { bytes.grow_by(page_size, 0) }

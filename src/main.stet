@@ -4,6 +4,7 @@ import io
 import scan
 import system
 import ./batch { Batch }
+import ./layout { PageNumber, page_size }
 import ./pager
 import ./query
 import ./roster
@@ -47,6 +48,31 @@ fn run(command: Command) {
 
   // A batch is one commit, so it can't be saved in part.
   claim pager.Transaction.commit.calls.size <= 1
+
+  // Only whole pages are written, and none of the saved state's but the header is overwritten.
+  claim before io.File.write_at(_, at, data) {
+    at % page_size == 0
+      and data.size == page_size
+      and (at / page_size < layout.header_copies or store.is_unused(at / page_size))
+  }
+
+  // Nor is any cut off.
+  claim before io.File.resize(_, size) {
+    size >= layout.header_copies * page_size
+      and every number: PageNumber { number < size / page_size or store.is_unused(number) }
+  }
+
+  // There's no other way to change a file.
+  claim never uses files except [
+    files.read,
+    pager.create,
+    io.open_to_write,
+    io.File.lock,
+    io.File.write_at,
+    io.File.resize,
+    io.File.sync,
+    io.sync_parent,
+  ]
 
   match command {
     :init(file) => pager.create(file.path())

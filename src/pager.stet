@@ -35,6 +35,10 @@ pub type Pager {
   root_pages: List<PageNumber> = [],
 }
 
+pub spec fn Pager.root_uses_page(self, number: Int) -> Bool {
+  any page in @root_pages { page == number }
+}
+
 // Makes a store whose root is empty. It fails if the path is taken.
 pub fn create(path: Path) {
   header = Header {}.encode()
@@ -79,6 +83,11 @@ fn newest(first: Header?, second: Header?) -> Header? {
 }
 
 fn Pager.read_root(edit self) {
+  // Each page that the root was read from is listed.
+  claim if succeeds {
+    every Pager.read(_, link) returned _ { @root_uses_page(link.number) }
+  }
+
   if @header.root_size > @page_count * page_size { fail Damage.contents }
   var next = @header.root
   while @root.size < @header.root_size {
@@ -142,7 +151,9 @@ pub fn Pager.begin(take self, reachable: [PageNumber]) -> Transaction {
 
   // Recovery cuts off nothing that's in use.
   claim before io.File.resize(_, size) {
-    every number in old @root_pages + reachable { (number + 1) * page_size <= size }
+    size >= header_bytes
+      and (every number in old @root_pages { number < size / page_size })
+      and (every number in reachable { number < size / page_size })
   }
 
   var in_use = BitSet.new(), end: Size = layout.header_copies

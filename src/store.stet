@@ -22,10 +22,52 @@ data Catalog {
 
 Catalog is Bytes { is_saved = true }
 
+spec fn column_uses_page(column: StoredColumn, number: Int) -> Bool {
+  any _, blob in column { blob.uses_page(number) }
+}
+
+// Naming every field makes a new one an error here, until it's clear whether it has pages.
+spec fn Catalog.uses_page(self, number: Int) -> Bool {
+  Catalog { names, live, markers } = self
+  names.uses_page(number)
+    or live.uses_page(number)
+    or any _, column in markers { column_uses_page(column, number) }
+}
+
+// Any page that this left out would be reused.
 fn Catalog.page_numbers(self) -> List<PageNumber> {
+  claim every number: PageNumber {
+    if @uses_page(number) { result.has(number) }
+  }
+
   var numbers = @names.page_numbers() + @live.page_numbers()
   for _, column in @markers {
-    for _, blob in column { numbers.append(blob.page_numbers()) }
+    invariant every number: PageNumber {
+      if @names.uses_page(number) or @live.uses_page(number) { numbers.has(number) }
+    }
+
+    invariant every marker, done in @markers, number: PageNumber {
+      if not _rest.has(marker) and column_uses_page(done, number) { numbers.has(number) }
+    }
+
+    numbers.append(column_page_numbers(column))
+  }
+
+  numbers
+}
+
+fn column_page_numbers(column: StoredColumn) -> List<PageNumber> {
+  claim every number: PageNumber {
+    if column_uses_page(column, number) { result.has(number) }
+  }
+
+  var numbers = List<PageNumber>()
+  for _, blob in column {
+    invariant every variant, done in column, number: PageNumber {
+      if not _rest.has(variant) and done.uses_page(number) { numbers.has(number) }
+    }
+
+    numbers.append(blob.page_numbers())
   }
 
   numbers
@@ -49,6 +91,12 @@ fn read_column(saved: Pager, stored: StoredColumn) -> Column {
   var column = Column {}
   for variant, blob in stored { column.variants[variant] = read_bitmap(saved, blob) }
   column
+}
+
+// Neither the catalog that was read nor the chain that it was read from has this page.
+pub spec fn is_unused(number: Int) -> Bool {
+  (any pager.open_to_write returned saved { not saved.root_uses_page(number) })
+    and (any read_catalog returned catalog { not catalog.uses_page(number) })
 }
 
 // Makes one atomic change to the store, which is durable if this returns.

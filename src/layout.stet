@@ -80,6 +80,8 @@ pub fn Header.encode(self) -> List<u8> {
   padded(page)
 }
 
+pub proof fn a_header_reads_back(header: Header) { claim Header.decode(header.encode()) == header }
+
 // Returns none unless every byte is as `encode` wrote it.
 pub fn Header.decode(page: [u8]) -> Header? {
   if page.size != page_size { return none }

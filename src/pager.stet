@@ -61,6 +61,27 @@ pub fn open_to_write(path: Path) -> Pager {
 }
 
 fn read_saved_state(take file: io.File) -> Pager {
+  // The header is one that was read, and no whole copy is newer.
+  claim if succeeds {
+    any io.File.read_exact(_, at, _) returned got {
+      at == (if result.spare_copy is :first { page_size } else { 0 })
+        and got is some(page)
+        and Header.decode(page) == result.header
+    }
+  }
+
+  claim if succeeds {
+    every which in [0, page_size] {
+      any io.File.read_exact(_, at, size) returned got {
+        at == which
+          and size == page_size
+          and if got is some(page) and Header.decode(page) is some(whole) {
+            whole.generation <= result.header.generation
+          }
+      }
+    }
+  }
+
   first_page = file.read_exact(0, page_size) else []
   first = Header.decode(first_page)
   second = Header.decode(file.read_exact(page_size, page_size) else [])
@@ -170,6 +191,14 @@ pub fn Pager.begin(take self, reachable: [PageNumber]) -> Transaction {
 // Makes sure that the disk can only come back to the state that was read, since the pages of any
 // other are about to be reused. Being stopped partway through does no harm.
 fn Pager.recover(self, end: Size) {
+  // It only writes the header that was read, and to the spare copy before the one that it came
+  // from.
+  claim before io.File.write_at(_, at, data) {
+    data == @header.encode()
+      and (at == Int(@spare_copy) * page_size
+        or io.File.write_at(_, Int(@spare_copy) * page_size, _) returned _)
+  }
+
   claim before io.File.write_at(_, at, _) {
     if at < header_bytes { is_all_synced() }
   }
@@ -217,6 +246,15 @@ pub fn Transaction.commit(take self, root: [u8]) {
   }
 
   claim if succeeds { has_written_both_copies() and is_all_synced() }
+
+  // The new header is newer than the one that was read.
+  claim before io.File.write_at(_, at, data) {
+    if at < header_bytes {
+      Header.decode(data) is some(header)
+        and header.generation > (old @saved.header).generation
+        and header.root_size == root.size
+    }
+  }
 
   // It never overwrites the saved state.
   claim before io.File.write_at(_, at, _) {

@@ -8,8 +8,18 @@ pub const missing_calls: List<Text> = ["", "?", "NA"]
 
 // Distinct names, numbered in the order that they first appeared.
 pub type Names { pub readonly list: List<Text> = [], numbers: Map<Text, u32> = Map() }
+  claim every number, name in @list { @numbers.get(name) is some(found) and found == number }
+  claim every name, number in @numbers { number < @list.size and @list[number] == name }
+  claim every name in @list { not name.has('\n') }
 
-pub fn Names.find(self, name: Str) -> u32? { @numbers.get(name) }
+pub fn Names.find(self, name: Str) -> u32? {
+  claim if result is some(number) { number < @list.size and @list[number] == name }
+  claim every number, listed in @list {
+    if listed == name { result is some(found) and found == number }
+  }
+
+  @numbers.get(name)
+}
 
 // A call of none is a missing one. The numbers are the batch's own, and not a store's.
 pub data Result { accession: u32, call: u32? }
@@ -107,6 +117,9 @@ fn Batch.add_row(edit self, cells: [Text], heading: Heading, missing: [Text], li
 }
 
 fn Names.number_for(edit self, name: Str, column: Str, line: Int) -> u32 {
+  claim if succeeds { result < @list.size and @list[result] == name }
+  claim (old @list).is_prefix_of(@list)
+
   if @find(name) is some(number) { return number }
 
   check_name(name, column, line)
@@ -118,6 +131,8 @@ fn Names.number_for(edit self, name: Str, column: Str, line: Int) -> u32 {
 
 // Names are stored and printed one to a line, so none may have a line break.
 fn check_name(name: Str, column: Str, line: Int) {
+  claim if succeeds { not name.has('\n') }
+
   if name.is_empty() { fail BadLine { line, problem: "the {column} is blank" } }
   for char in name.chars {
     if char.is_unsafe_to_print() {

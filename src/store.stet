@@ -84,6 +84,7 @@ fn read_bitmap(saved: Pager, blob: Blob) -> Bitmap {
 
 fn read_roster(saved: Pager, catalog: Catalog) -> Roster {
   names = catalog.names.read(saved).into_text() else fail Damage.contents
+  if not names.is_empty() and not names.ends_with("\n") { fail Damage.contents }
   Roster(names, read_bitmap(saved, catalog.live))
 }
 

@@ -66,3 +66,11 @@ test "a first name that starts with a byte order mark is a name like any other" 
   expect load_rows("\u{feff}p,m,T") fails roster.Refusal.deleted("\u{feff}p")
   expect found("m!=A") == "p"
 }
+
+test "names that stop in the middle of a line are reported as damage" {
+  pager.create("store")
+  var transaction = pager.open_to_write("store").begin([])
+  names = Blob {}.rewritten("p\nq", edit transaction)
+  transaction.commit(bytes.encode(Catalog { names }))
+  expect check("store") fails Damage.contents
+}

@@ -49,17 +49,60 @@ pub fn Bitmap.remove(edit self, accession: Size) {
 
 pub fn Bitmap.count(self) -> Int { @words.sum(word => Int(word.count_ones())) }
 
-pub fn Bitmap.is_empty(self) -> Bool { @words.all(word => word == 0) }
+pub fn Bitmap.is_empty(self) -> Bool {
+  claim if result {
+    every accession: Size { not @has(accession) }
+  }
+
+  @words.all(word => word == 0)
+}
 
 // Accession n is bit `n % 8` of byte `n / 8`.
+pub spec fn bytes_have(bytes: [u8], accession: Size) -> Bool {
+  accession / 8 < bytes.size and ((bytes[accession / 8] >> (accession % 8)) & 1) == 1
+}
+
 pub fn Bitmap.to_bytes(self) -> List<u8> {
+  claim result.size == 8 * @words.size
+  claim every index, word in @words { result.load_le64(8 * index) == word }
+  claim every accession: Size { bytes_have(result, accession) == @has(accession) }
+
   var bytes = List.filled(8 * @words.size, u8(0))
   for index, word in @words { bytes.store_le64(8 * index, word) }
+  proof words_have_the_bits_of_their_bytes(self, bytes)
   bytes
 }
 
 // Returns none unless the bytes are a whole number of words.
 pub fn Bitmap.from_bytes(bytes: [u8]) -> Bitmap? {
+  claim (result is not none) == (bytes.size % 8 == 0)
+  claim if result is some(bitmap) {
+    every accession: Size { bitmap.has(accession) == bytes_have(bytes, accession) }
+  }
+
   if bytes.size % 8 != 0 { return none }
-  Bitmap { words: List.filled_by(bytes.size / 8, index => bytes.load_le64(8 * index)) }
+  bitmap = Bitmap { words: List.filled_by(bytes.size / 8, index => bytes.load_le64(8 * index)) }
+  proof words_have_the_bits_of_their_bytes(bitmap, bytes)
+  bitmap
+}
+
+proof fn words_have_the_bits_of_their_bytes(bitmap: Bitmap, bytes: [u8]) {
+  require bytes.size == 8 * bitmap.words.size
+  require every index, word in bitmap.words { bytes.load_le64(8 * index) == word }
+  claim every accession: Size { bytes_have(bytes, accession) == bitmap.has(accession) } by {
+    if accession / 64 < bitmap.words.size {
+      loaded_word_has_bytes(bytes, 8 * (accession / 64))
+      a_bit_is_in_its_byte(bitmap.words[accession / 64], accession % 64)
+      prove bytes[accession / 8] == byte_of(bitmap.words[accession / 64], accession % 64 / 8)
+      prove accession % 64 % 8 == accession % 8
+    }
+  }
+}
+
+proof fn a_bit_is_in_its_byte(word: u64, bit: Bit) {
+  claim has_bit(word, bit) == (((byte_of(word, bit / 8) >> (bit % 8)) & 1) == 1)
+}
+
+pub proof fn a_bitmap_reads_back(bitmap: Bitmap) {
+  claim Bitmap.from_bytes(bitmap.to_bytes()) == bitmap
 }

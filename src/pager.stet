@@ -121,7 +121,27 @@ fn Pager.read_root(edit self) {
   }
 }
 
+// A file's pages, by their numbers.
+pub type Pages = Map<Int, List<u8>>
+
+// Each page that has been read or written so far is as `pages` has it. A transaction only writes to
+// free pages, and to each just once, so this is true of the file that it leaves if the disk works.
+pub spec fn file_has(pages: Pages) -> Bool {
+  (every Pager.read(_, link) returned page { pages.get(link.number) == page })
+    and (every Transaction.write(_, page) returned link { pages.get(link.number) == page })
+}
+
 pub fn Pager.read(self, link: PageRef) -> List<u8> {
+  claim if succeeds {
+    result.size == page_size and layout.checksum(result) == link.checksum
+  }
+
+  claim if succeeds {
+    any io.File.read_exact(_, at, _) returned got {
+      at == link.number * page_size and got == result
+    }
+  }
+
   page = @file.read_exact(link.number * page_size, page_size) else fail Damage.page(link.number)
   if layout.checksum(page) != link.checksum { fail Damage.page(link.number) }
 
@@ -228,7 +248,14 @@ pub fn Transaction.write(edit self, page: [u8]) -> PageRef {
       and not (old @in_use).has(at / page_size)
   }
 
-  claim if succeeds { result.number < @next_free }
+  claim if succeeds { old @next_free <= result.number < @next_free }
+
+  // The link leads to these bytes.
+  claim if succeeds {
+    result.checksum == layout.checksum(page) and any io.File.write_at(_, at, data) returned _ {
+      at == result.number * page_size and data == page
+    }
+  }
 
   var number = @next_free
   while @in_use.has(number) { number += 1 }

@@ -5,7 +5,7 @@ import ./bitmap { Bitmap }
 import ./blob { Blob }
 import ./column { Column }
 import ./layout { PageNumber }
-import ./pager { Damage, Pager, Transaction }
+import ./pager { Damage, Pager, Pages, Transaction, file_has }
 import ./query { Query }
 import ./roster { Roster }
 import ./search { Columns }
@@ -78,19 +78,95 @@ fn read_catalog(saved: Pager) -> Catalog {
   bytes.try_decode<Catalog>(saved.root) else fail Damage.contents
 }
 
+// The accession's bit in a stored bitmap, in a file that has these pages.
+spec fn has_stored_bit(blob: Blob, pages: Pages, accession: Size) -> Bool {
+  ((blob.byte(pages, accession / 8) >> (accession % 8)) & 1) == 1
+}
+
+spec fn stores_bitmap(blob: Blob, pages: Pages, bits: Bitmap) -> Bool {
+  every accession: Size {
+    has_stored_bit(blob, pages, accession) == bits.has(accession)
+  }
+}
+
+spec fn has_stored_call(
+  stored: StoredColumn,
+  pages: Pages,
+  accession: Size,
+  variant: Text,
+) -> Bool {
+  stored.get(variant) is some(blob) and has_stored_bit(blob, pages, accession)
+}
+
+spec fn stores_column(stored: StoredColumn, pages: Pages, column: Column) -> Bool {
+  every accession: Size, variant: Text {
+    has_stored_call(stored, pages, accession, variant) == column.has(accession, variant)
+  }
+}
+
+spec fn Catalog.stores_roster(self, pages: Pages, roster: Roster) -> Bool {
+  @names.stores(pages, roster.names) and stores_bitmap(@live, pages, roster.live)
+}
+
 fn read_bitmap(saved: Pager, blob: Blob) -> Bitmap {
+  claim every pages: Pages {
+    if succeeds and file_has(pages) { stores_bitmap(blob, pages, result) }
+  }
+
   Bitmap.from_bytes(blob.read(saved)) else fail Damage.contents
 }
 
+fn write_bitmap(bits: Bitmap, previous: Blob, edit transaction: Transaction) -> Blob {
+  claim every pages: Pages {
+    if succeeds and file_has(pages) { stores_bitmap(result, pages, bits) }
+  }
+
+  previous.rewritten(bits.to_bytes(), edit transaction)
+}
+
 fn read_roster(saved: Pager, catalog: Catalog) -> Roster {
+  claim every pages: Pages {
+    if succeeds and file_has(pages) { catalog.stores_roster(pages, result) }
+  }
+
   names = catalog.names.read(saved).into_text() else fail Damage.contents
   if not names.is_empty() and not names.ends_with("\n") { fail Damage.contents }
   Roster(names, read_bitmap(saved, catalog.live))
 }
 
+fn write_roster(edit catalog: Catalog, roster: Roster, edit transaction: Transaction) {
+  claim every pages: Pages {
+    if succeeds and file_has(pages) { catalog.stores_roster(pages, roster) }
+  }
+
+  claim identical(catalog.markers, old catalog.markers)
+
+  catalog.names = catalog.names.rewritten(roster.names, edit transaction)
+  catalog.live = write_bitmap(roster.live, catalog.live, edit transaction)
+}
+
 fn read_column(saved: Pager, stored: StoredColumn) -> Column {
+  claim every pages: Pages {
+    if succeeds and file_has(pages) { stores_column(stored, pages, result) }
+  }
+
   var column = Column {}
-  for variant, blob in stored { column.variants[variant] = read_bitmap(saved, blob) }
+  for variant, blob in stored {
+    invariant every name: Text {
+      column.variants.has(name) == (stored.has(name) and not _rest.has(name))
+    }
+
+    invariant every pages: Pages, name: Text {
+      if file_has(pages)
+          and column.variants.get(name) is some(bits)
+          and stored.get(name) is some(done) {
+        stores_bitmap(done, pages, bits)
+      }
+    }
+
+    column.variants[variant] = read_bitmap(saved, blob)
+  }
+
   column
 }
 
@@ -107,8 +183,7 @@ fn change<E>(path: Path, work: fn(edit Catalog, edit Roster, edit Transaction) f
   var roster = read_roster(saved, catalog)
   var transaction = saved.begin(catalog.page_numbers())
   work(edit catalog, edit roster, edit transaction)
-  catalog.names = catalog.names.rewritten(roster.names, edit transaction)
-  catalog.live = catalog.live.rewritten(roster.live.to_bytes(), edit transaction)
+  write_roster(edit catalog, roster, edit transaction)
   transaction.commit(bytes.encode(catalog))
 }
 
@@ -139,11 +214,27 @@ fn write_column(
   previous: StoredColumn,
   edit transaction: Transaction,
 ) -> StoredColumn {
+  claim every pages: Pages {
+    if succeeds and file_has(pages) { stores_column(result, pages, column) }
+  }
+
   var stored = StoredColumn()
   for variant, carriers in column.variants {
+    invariant every name: Text {
+      stored.has(name)
+        == (column.variants.get(name) is some(bits) and not bits.is_empty() and not _rest.has(name))
+    }
+
+    invariant every pages: Pages, name: Text {
+      if file_has(pages)
+          and column.variants.get(name) is some(bits)
+          and stored.get(name) is some(done) {
+        stores_bitmap(done, pages, bits)
+      }
+    }
+
     if carriers.is_empty() { continue }
-    blob = previous.get(variant) else Blob {}
-    stored[variant] = blob.rewritten(carriers.to_bytes(), edit transaction)
+    stored[variant] = write_bitmap(carriers, previous.get(variant) else Blob {}, edit transaction)
   }
 
   stored

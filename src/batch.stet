@@ -27,7 +27,34 @@ pub data Result { accession: u32, call: u32? }
 // One marker's results, in the order of their lines.
 pub data Results { variants: Names = Names {}, rows: List<Result> = [] }
 
+// Whether an accession has the variant once these results are loaded, given whether it `had` it.
+// Its last result decides. `number` is the batch's for it, or none if the batch doesn't name it.
+pub spec fn Results.leave_with(self, number: Int?, variant: Text, had: Bool) -> Bool {
+  @first_leave_with(@rows.size, number, variant, had)
+}
+
+// The same, for just the first `count` rows.
+pub spec fn Results.first_leave_with(
+  self,
+  count: Int,
+  number: Int?,
+  variant: Text,
+  had: Bool,
+) -> Bool {
+  decreases count
+  claim if number is none { result == had }
+
+  row = @rows.get(count - 1) else return had
+  if number != Int(row.accession) { return @first_leave_with(count - 1, number, variant, had) }
+  row.call is some(call) and @variants.list.get(call) == variant
+}
+
 pub data Batch { accessions: Names = Names {}, markers: Map<Text, Results> = Map() }
+
+pub spec fn Batch.leaves_with(self, number: Int?, marker: Text, variant: Text, had: Bool) -> Bool {
+  results = @markers.get(marker) else return had
+  results.leave_with(number, variant, had)
+}
 
 pub fn Batch.result_count(self) -> Int {
   var count = 0

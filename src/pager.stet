@@ -211,6 +211,10 @@ pub fn Pager.begin(take self, reachable: [PageNumber]) -> Transaction {
 // Makes sure that the disk can only come back to the state that was read, since the pages of any
 // other are about to be reused. Being stopped partway through does no harm.
 fn Pager.recover(self, end: Size) {
+  claim before io.File.write_at(_, at, data) {
+    (at == 0 or at == page_size) and data.size == page_size
+  }
+
   // It only writes the header that was read, and to the spare copy before the one that it came
   // from.
   claim before io.File.write_at(_, at, data) {
@@ -284,8 +288,10 @@ pub fn Transaction.commit(take self, root: [u8]) {
   }
 
   // It never overwrites the saved state.
-  claim before io.File.write_at(_, at, _) {
-    at < header_bytes or not (old @in_use).has(at / page_size)
+  claim before io.File.write_at(_, at, data) {
+    at % page_size == 0
+      and data.size == page_size
+      and (at < header_bytes or not (old @in_use).has(at / page_size))
   }
 
   generation = Size.of(@saved.header.generation + 1) else fail Damage.contents

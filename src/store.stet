@@ -1,5 +1,6 @@
 // The engine's operations. Each opens the store, takes its lock, and has let go when it returns.
 import bytes { Bytes }
+import io
 import ./batch { Batch, Results }
 import ./bitmap { Bitmap }
 import ./blob { Blob }
@@ -71,6 +72,10 @@ fn column_page_numbers(column: StoredColumn) -> List<PageNumber> {
   }
 
   numbers
+}
+
+pub proof fn a_catalog_reads_back() {
+  claim every catalog: Catalog { bytes.try_decode<Catalog>(bytes.encode(catalog)) == catalog }
 }
 
 fn read_catalog(saved: Pager) -> Catalog {
@@ -372,18 +377,80 @@ pub data Found {
 }
 
 pub fn find(path: Path, query: Query) -> Found {
+  claim never uses files except [files.read, io.File.lock]
+
+  // The query is answered from the calls and the live bitmap that the file has.
+  claim before search.matching(asked, columns, live) {
+    asked == query and any read_catalog returned catalog {
+      every pages: Pages {
+        if file_has(pages) {
+          stores_bitmap(catalog.live, pages, live) and catalog.stores_columns(pages, query, columns)
+        }
+      }
+    }
+  }
+
+  // What's listed is that answer, by the names that the file has.
+  claim if succeeds {
+    any search.matching returned matches {
+      any read_roster returned roster { result.names == roster.names_of(matches) }
+    }
+  }
+
   saved = pager.open(path)
   catalog = read_catalog(saved)
-  var columns = Columns(), unseen = Set<(Text, Text)>()
-  for step in query.steps {
-    :has(marker, variant) = step else continue
+  columns = read_columns(saved, catalog, query)
+  roster = read_roster(saved, catalog)
+  Found {
+    names: roster.names_of(search.matching(query, columns, roster.live)),
+    unseen: unseen_variants(query, columns),
+  }
+}
+
+// `columns` has the stored calls of each marker that the query names.
+spec fn Catalog.stores_columns(self, pages: Pages, query: Query, columns: Columns) -> Bool {
+  every step in query.steps {
+    if step is :has(marker, _) {
+      @markers.get(marker) is some(stored)
+        and columns.get(marker) is some(column)
+        and stores_column(stored, pages, column)
+    }
+  }
+}
+
+fn read_columns(saved: Pager, catalog: Catalog, query: Query) -> Columns {
+  claim every pages: Pages {
+    if succeeds and file_has(pages) { catalog.stores_columns(pages, query, result) }
+  }
+
+  var columns = Columns()
+  for at, step in query.steps {
+    invariant every done in query.steps[..at] {
+      if done is :has(marker, _) { columns.has(marker) }
+    }
+
+    invariant every pages: Pages, marker: Text {
+      if file_has(pages) and columns.get(marker) is some(column) {
+        catalog.markers.get(marker) is some(stored) and stores_column(stored, pages, column)
+      }
+    }
+
+    :has(marker, _) = step else continue
     stored = catalog.markers.get(marker) else fail UnknownMarker { name: marker }
-    if not stored.has(variant) { _ = unseen.add((marker, variant)) }
     if not columns.has(marker) { columns[marker] = read_column(saved, stored) }
   }
 
-  roster = read_roster(saved, catalog)
-  Found { names: roster.names_of(search.matching(query, columns, roster.live)), unseen }
+  columns
+}
+
+fn unseen_variants(query: Query, columns: Columns) -> Set<(Text, Text)> {
+  var unseen = Set<(Text, Text)>()
+  for step in query.steps {
+    :has(marker, variant) = step else continue
+    if not columns[marker].variants.has(variant) { _ = unseen.add((marker, variant)) }
+  }
+
+  unseen
 }
 
 pub data Summary { accessions: Int, deleted: Int, markers: Int }

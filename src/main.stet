@@ -4,6 +4,7 @@ import io
 import scan
 import system
 import ./batch { Batch }
+import ./contents
 import ./layout { PageNumber, page_size }
 import ./pager
 import ./query
@@ -135,7 +136,8 @@ fn main() -> u8 {
       roster.Refusal(:deleted(name)) =>
         report_error(refused, "the batch has a result for {name}, which was deleted")
       roster.Refusal(:unknown(name)) => report_error(refused, "there's no accession called {name}")
-      store.UnknownMarker(marker) => report_error(refused, "there's no marker called {marker.name}")
+      contents.UnknownMarker(marker) =>
+        report_error(refused, "there's no marker called {marker.name}")
       pager.Damage(damage) => report_error(file_trouble, "{damage}")
       Unreported(e) => report_error(file_trouble, "the change was saved, but: {e.cause}")
       io.Error(e) => report_error(file_trouble, "{e}")

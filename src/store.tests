@@ -1,5 +1,8 @@
 import system { FakeDisk }
+import ./blob { Blob }
+import ./contents
 import ./helpers { parse_batch }
+import ./layout
 import ./query
 
 with Fs, Disk, FileInfo, FileControl = FakeDisk.new()
@@ -30,7 +33,7 @@ test "a deleted accession stays deleted, and a batch that names it is refused wh
 
 test "a marker is known once it has any result, even a missing one" {
   pager.create("store")
-  expect found("m=A") fails UnknownMarker { name: "m" }
+  expect found("m=A") fails contents.UnknownMarker { name: "m" }
   load_rows("p,m,")
   expect found("m=A or m!=A") == ""
 }
@@ -41,10 +44,10 @@ test "a correction to a bitmap of several pages writes only the pages that it ch
   var rows = ""
   for n in 0..bits_in_page + 2 { rows.add("{n},m,A\n") }
   load_rows(rows)
-  before = read_catalog(pager.open("store")).page_numbers()
+  before = contents.read_catalog(pager.open("store")).page_numbers()
 
   load_rows("{bits_in_page},m,T")
-  after = read_catalog(pager.open("store")).page_numbers()
+  after = contents.read_catalog(pager.open("store")).page_numbers()
   expect after.count(number => not before.has(number)) == 2
   expect found("m!=A") == "{bits_in_page}"
 }
@@ -71,6 +74,6 @@ test "names that stop in the middle of a line are reported as damage" {
   pager.create("store")
   var transaction = pager.open_to_write("store").begin([])
   names = Blob {}.rewritten("p\nq", edit transaction)
-  transaction.commit(bytes.encode(Catalog { names }))
-  expect check("store") fails Damage.contents
+  transaction.commit(bytes.encode(contents.Catalog { names }))
+  expect check("store") fails pager.Damage.contents
 }

@@ -1,0 +1,133 @@
+// Crashes and damages the whole command, on a store in which the names, the catalog and every
+// bitmap take several pages.
+import server/scenarios {
+  CommandResult, check_all_or_nothing, main_host, read_file_bytes, run_command, write_file,
+}
+import ./contents
+import ./layout { page_size }
+import ./main
+import ./pager
+
+const bits_in_page = 8 * page_size
+
+// The fillers put a and b in each bitmap's first page, and y and z in its second. The marker with
+// the long name takes the catalog past one page, ahead of the others' links.
+fn first_batch() -> Text {
+  var text = "accession,marker,call\na,{"x".repeat(page_size)},\na,m,A\nb,m,T\n"
+  for filler in 0..bits_in_page { text.add("{filler},m,\n") }
+  text + "y,m,A\nz,m,T\na,n,G\nb,n,C\ny,n,C\nz,n,G\n"
+}
+
+const first_csv = first_batch()
+
+// This empties one page of each of m's bitmaps and changes the other. It changes both pages of
+// n=G's, and leaves n=C's alone. The new name runs on into a new page.
+const new_name = "w".repeat(page_size)
+const second_csv = "accession,marker,call\na,m,T\nz,m,A\n0,n,G\n{new_name},n,G\n"
+
+const load = "load db second.csv"
+const delete = "delete db b y"
+
+fn with_paged_store(scene: fn()) {
+  files = [("first.csv", first_csv.bytes), ("second.csv", second_csv.bytes)]
+  scenarios.run(main.main, autostart: false, files: files, () => {
+    expect run_command("init db").exit_code == 0
+    expect run_command("load db first.csv").exit_code == 0
+    scene()
+  })
+}
+
+fn store_file() -> List<u8> { read_file_bytes("db") else panic("there's a store") }
+
+// Between them, these show each page that the load and the deletion change.
+const reads: List<Text> = ["check db", "search db m=A", "search db m=T", "search db 'n=G or n=C'"]
+
+fn answers() -> List<CommandResult> { reads.map(command => run_command(command)) }
+
+fn expected_answers(is_loaded: Bool, is_deleted: Bool) -> List<CommandResult> {
+  (b, y, deleted) = if is_deleted { ("", "", 2) } else { ("b\n", "y\n", 0) }
+  accessions = bits_in_page + (if is_loaded { 5 } else { 4 }) - deleted
+  summary = "ok: {accessions.with_commas()} accessions, {deleted} deleted, 3 markers\n"
+  outputs: List<Text> = if is_loaded {
+    [summary, "{y}z\n", "a\n{b}", "a\n{b}0\n{y}z\n{new_name}\n"]
+  } else {
+    [summary, "a\n{y}", "{b}z\n", "a\n{b}{y}z\n"]
+  }
+
+  outputs.map(stdout => CommandResult { stdout })
+}
+
+test "the store has several pages of everything, and gives the expected answers" with scenarios {
+  with_paged_store(() => {
+    expect answers() == expected_answers(is_loaded: false, is_deleted: false)
+    main_host().run_function(() => {
+      saved = pager.open("db")
+      catalog = contents.read_catalog(saved)
+      expect saved.root.size > page_size and catalog.names.page_numbers().size > 1
+      for blob in [catalog.live] + catalog.markers["m"].values() + catalog.markers["n"].values() {
+        expect blob.page_numbers().size == 2
+      }
+    })
+
+    expect run_command(load).exit_code == 0 and run_command(delete).exit_code == 0
+    expect answers() == expected_answers(is_loaded: true, is_deleted: true)
+  })
+}
+
+test "whatever fails, a change to several pages of a bitmap is whole or absent" with scenarios {
+  set_time_limit(300s)
+  with_paged_store(() => check_all_or_nothing(each(load, delete), reads: reads))
+}
+
+fn damaged(page: Int) -> CommandResult {
+  stderr = "seedbits: the store is damaged: page {page} is missing or fails its checksum\n"
+  CommandResult { exit_code: 3, stderr }
+}
+
+// These read every page that's in use.
+fn expect_reports_of(page: Int) {
+  expect run_command("check db") == damaged(page)
+  expect run_command("search db 'm=A or n=G'") == damaged(page)
+}
+
+test "damage to any page is reported, and no change is saved over it" with scenarios {
+  with_paged_store(() => {
+    whole = store_file()
+    for page in 2..whole.size / page_size {
+      var file = copy whole
+      file[page * page_size + page * 67 % page_size] ^= 1
+      write_file("db", file)
+      expect_reports_of(page)
+      expect run_command(load) == damaged(page)
+      expect store_file()[..whole.size] == file
+    }
+  })
+}
+
+test "a write that the disk loses never changes an answer" with scenarios {
+  with_paged_store(() => {
+    // The deletion frees pages, so the load's lost writes leave old pages as well as zeros.
+    expect run_command(delete).exit_code == 0
+    var before = store_file()
+    expect run_command(load).exit_code == 0
+    after = store_file()
+    before.grow_to(after.size, 0)
+
+    var lost_writes = 0
+    for page in 0..after.size / page_size {
+      (start, end) = (page * page_size, (page + 1) * page_size)
+      if before[start..end] == after[start..end] { continue }
+      lost_writes += 1
+      write_file("db", concat([after[..start], before[start..end], after[end..]]))
+      if page < layout.header_copies {
+        expect answers() == expected_answers(is_loaded: true, is_deleted: true)
+      } else {
+        expect_reports_of(page)
+      }
+    }
+
+    // That's two of the header, four of calls, two of names, one of live bits and two of the
+    // catalog.
+    expect lost_writes == 11
+  })
+}

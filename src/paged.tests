@@ -75,7 +75,7 @@ test "the store has several pages of everything, and gives the expected answers"
 }
 
 test "whatever fails, a change to several pages of a bitmap is whole or absent" with scenarios {
-  set_time_limit(300s)
+  set_time_limit(120s)
   with_paged_store(() => check_all_or_nothing(each(load, delete), reads: reads))
 }
 
@@ -130,4 +130,89 @@ test "a write that the disk loses never changes an answer" with scenarios {
     // catalog.
     expect lost_writes == 11
   })
+}
+
+// After a kill or a disk error the machine stays up, so the next run reads what was never synced.
+type Fault = kill | disk_error | power_cut(seed: u16)
+
+// Runs a command with a fault after this many of its changes to the disk. Returns true if it was
+// reported as saved.
+fn run_with_fault(command: Str, fault: Fault, position: Int) -> Bool {
+  main_host().edit_disk((edit disk) => {
+    disk.garbles_torn_writes = true
+    match fault {
+      :kill => disk.snapshot_at = position
+      :disk_error => disk.failing_changes = [position]
+      :power_cut(_) => disk.power_loss_after = position
+    }
+  })
+
+  outcome = run_command(command)
+  is_reported = outcome.stdout.starts_with("saved")
+  expect outcome.exit_code == if is_reported { 0 } else { 3 }
+
+  main_host().edit_disk((edit disk) => {
+    disk.failing_changes = []
+    if fault is :power_cut(seed) { disk.restart(seed) }
+
+    // The command ran on after its snapshot, which is the disk as a kill would have left it.
+    was_killed = fault is :kill and disk.has_snapshot()
+    if fault is :kill { disk = disk.at_snapshot() }
+    is_reported and not was_killed
+  })
+}
+
+fn expect_whole_or_absent(must_be_loaded: Bool, must_be_deleted: Bool) {
+  found = answers()
+  expect [true, must_be_loaded].any(
+    is_loaded => [true, must_be_deleted].any(
+      is_deleted => found == expected_answers(is_loaded, is_deleted)
+    )
+  )
+}
+
+// The load makes fewer changes to the disk than this, so its last position is a run with no fault.
+const load_positions = 24
+
+// Recovery makes fewer, so these go on into the writes that reuse the pages which it freed.
+const recovery_positions = 10
+
+// Stops the load, and then stops the deletion that recovers from that.
+fn check_two_faults(first: Fault, first_position: Int, second: Fault, second_position: Int) {
+  is_loaded = run_with_fault(load, first, first_position)
+  expect is_loaded or first_position < load_positions - 1
+  is_deleted = run_with_fault(delete, second, second_position)
+  expect_whole_or_absent(is_loaded, is_deleted)
+
+  main_host().edit_disk((edit disk) => disk.restart(0))
+  expect_whole_or_absent(is_loaded, is_deleted)
+
+  expect run_command(load).exit_code == 0 and run_command(delete).exit_code == 0
+  main_host().edit_disk((edit disk) => disk.restart(0))
+  expect_whole_or_absent(must_be_loaded: true, must_be_deleted: true)
+}
+
+test "a batch is whole or absent after a second fault during recovery" with scenarios {
+  set_time_limit(120s)
+  with_paged_store(() => {
+    position = each(0..load_positions)
+    first = each(Fault.kill, Fault.disk_error, Fault.power_cut(u16(position)))
+    start = main_host().edit_disk((edit disk) => disk.at_snapshot())
+    for second_position in 0..recovery_positions {
+      for second in [Fault.kill, :disk_error, :power_cut(u16(position + second_position))] {
+        main_host().edit_disk((edit disk) => { disk = start.at_snapshot() })
+        check_two_faults(first, position, second, second_position)
+      }
+    }
+  })
+}
+
+type Position = Int where 0 <= it < load_positions
+
+test "so it is wherever the second fault falls, and however the writes tear" (
+  first: (Fault, Position),
+  second: (Fault, Position),
+) with scenarios {
+  set_time_limit(120s)
+  with_paged_store(() => check_two_faults(first.0, first.1, second.0, second.1))
 }

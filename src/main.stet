@@ -63,7 +63,20 @@ fn run(command: Command) {
       and every number: PageNumber { number < size / page_size or store.is_unused(number) }
   }
 
-  // There's no other way to change a file.
+  // A writer has the store to itself from before it reads the header.
+  claim before io.File.read_exact(_, _, _) { io.File.lock returned _ }
+  claim before io.File.write_at(_, _, _) {
+    io.File.lock returned _ and io.File.lock(shared: true) never called
+  }
+
+  // There's no other way to change a file, or to get around the pager's order of writes and syncs.
+  claim never uses io.File.resize except [pager.create, pager.Pager.begin]
+  claim never uses io.File.write_at except [
+    pager.create,
+    pager.Pager.begin,
+    pager.Transaction.write,
+    pager.Transaction.commit,
+  ]
   claim never uses files except [
     files.read,
     pager.create,

@@ -98,6 +98,17 @@ test "damage to any page is reported, and never changes an answer" with scenario
   })
 }
 
+test "a store with no whole header is reported, and left alone" with scenarios {
+  with_store(() => {
+    var file = read_file_bytes("db") else panic("there's a store")
+    for at in [40, 4096 + 40] { file[at] ^= 1 }
+    write_file("db", file)
+    expect run_command(each("check db", "search db m=A", "load db second.csv", "delete db p"))
+      == failed(3, "the store is damaged: neither copy of its header is whole")
+    expect read_file_bytes("db") == file
+  })
+}
+
 test "a deletion stays if the disk loses its write of one copy of the header" with scenarios {
   with_store(() => {
     before = read_file_bytes("db") else panic("there's a store")

@@ -111,6 +111,14 @@ test "damage is reported" {
   expect open("store") fails Damage.header
 }
 
+test "a root that's longer than its chain, or than the file, is damage" {
+  create("store")
+  save_root("one")
+  header = Header { ..open("store").header, root_size: each(page_size, 1 << 50) }
+  for which in HeaderCopy.all { put_header(which, header) }
+  expect open("store") fails Damage.contents
+}
+
 test "readers share the store, and keep writers out" {
   create("store")
   _reader = open("store")

@@ -70,10 +70,18 @@ test "a first name that starts with a byte order mark is a name like any other" 
   expect found("m!=A") == "p"
 }
 
-test "names that stop in the middle of a line are reported as damage" {
+test "whole pages that don't make sense are reported as damage" {
   pager.create("store")
   var transaction = pager.open_to_write("store").begin([])
-  names = Blob {}.rewritten("p\nq", edit transaction)
-  transaction.commit(bytes.encode(contents.Catalog { names }))
+  odd_line = Blob {}.rewritten("p\nq", edit transaction)
+  not_utf8 = Blob {}.rewritten([0xff, '\n'], edit transaction)
+  transaction.commit(
+    each(
+      bytes.encode(contents.Catalog { names: odd_line }),
+      bytes.encode(contents.Catalog { names: not_utf8 }),
+      bytes.encode(contents.Catalog { live: odd_line }),
+      copy "no catalog".bytes,
+    )
+  )
   expect check("store") fails pager.Damage.contents
 }

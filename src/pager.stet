@@ -198,7 +198,11 @@ pub fn Pager.begin(take self, reachable: [PageNumber]) -> Transaction {
   }
 
   var in_use = BitSet.new(), end: Size = layout.header_copies
-  for number in @root_pages + reachable {
+  for done, number in @root_pages + reachable {
+    invariant every listed in (@root_pages + reachable)[..done] {
+      listed < end and in_use.has(listed)
+    }
+
     if number >= @page_count { fail Damage.page(number) }
     in_use.add(number)
     end = max(end, number + 1)
@@ -214,6 +218,8 @@ fn Pager.recover(self, end: Size) {
   claim before io.File.write_at(_, at, data) {
     (at == 0 or at == page_size) and data.size == page_size
   }
+
+  claim before io.File.resize(_, size) { size == end * page_size }
 
   // It only writes the header that was read, and to the spare copy before the one that it came
   // from.

@@ -42,7 +42,7 @@ fn saved_version() -> u8 {
 type Fault = power_cut(seed: Int) | disk_error
 
 // `save` makes fewer changes to the disk than this, so the last position is a run with no fault.
-const positions = 17
+const positions = 19
 
 // Tries to save a version, and returns true if that was reported as done.
 fn save_with_fault(version: u8, fault: Fault, position: Int) -> Bool {
@@ -87,6 +87,15 @@ test "a commit is whole or absent after two faults, and is kept once it's report
   )
 }
 
+test "so it is if a torn header's mending fails to sync, and then the power fails again" {
+  set_time_limit(120s)
+  tear = Fault.power_cut(each(1..4))
+  check_saves(
+    [(tear, each(10..positions)), (:disk_error, each(0..10)), (tear, each(0..10))],
+    last_seed: 0,
+  )
+}
+
 type Position = Int where 0 <= it < positions
 
 test "so it is after a run of power cuts, however they tear" (
@@ -94,6 +103,21 @@ test "so it is after a run of power cuts, however they tear" (
   seed: u16,
 ) {
   check_saves(cuts.map(((tear, position)) => (Fault.power_cut(tear), Int(position))), seed)
+}
+
+test "so it is after a run of power cuts and disk errors" (
+  faults: [(u16?, Position); 6],
+  seed: u16,
+) {
+  check_saves(
+    faults.map(
+      ((tear, position)) => (
+        if tear is some(how) { Fault.power_cut(how) } else { Fault.disk_error },
+        Int(position),
+      )
+    ),
+    seed,
+  )
 }
 
 test "so it is if the power fails while the run after a kill recovers" {

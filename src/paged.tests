@@ -175,7 +175,7 @@ fn expect_whole_or_absent(must_be_loaded: Bool, must_be_deleted: Bool) {
 const load_positions = 24
 
 // Recovery makes fewer, so these go on into the writes that reuse the pages which it freed.
-const recovery_positions = 10
+const recovery_positions = 12
 
 // Stops the load, and then stops the deletion that recovers from that.
 fn check_two_faults(first: Fault, first_position: Int, second: Fault, second_position: Int) {

@@ -31,6 +31,7 @@ pub type Pager {
   pub readonly page_count: Size,
   header: Header,
   spare_copy: HeaderCopy,  // The other copy has `header`. This one may be torn or older.
+  is_spare_current: Bool,
   pub readonly root: List<u8> = [],
   root_pages: List<PageNumber> = [],
 }
@@ -91,7 +92,7 @@ fn read_saved_state(take file: io.File) -> Pager {
 
   spare_copy: HeaderCopy = if second == header { :first } else { :second }
   page_count = file.size() / page_size
-  var pager = Pager { file, page_count, header, spare_copy }
+  var pager = Pager { file, page_count, header, spare_copy, is_spare_current: first == second }
   pager.read_root()
   pager
 }
@@ -221,12 +222,22 @@ fn Pager.recover(self, end: Size) {
 
   claim before io.File.resize(_, size) { size == end * page_size }
 
-  // It only writes the header that was read, and to the spare copy before the one that it came
-  // from.
+  // Each header that it writes leads to the state that was read, and none is newer.
+  claim before io.File.write_at(_, _, data) {
+    Header.decode(data) is some(header)
+      and header.root == @header.root
+      and header.root_size == @header.root_size
+      and header.generation <= @header.generation
+  }
+
+  // The copy that was read is only written once the spare is the same.
   claim before io.File.write_at(_, at, data) {
-    data == @header.encode()
-      and (at == Int(@spare_copy) * page_size
-        or io.File.write_at(_, Int(@spare_copy) * page_size, _) returned _)
+    spare_at = Int(@spare_copy) * page_size
+    at == spare_at
+      or (data == @header.encode()
+        and last io.File.write_at(_, earlier, page) returned _
+        and earlier == spare_at
+        and page == data)
   }
 
   claim before io.File.write_at(_, at, _) {
@@ -237,6 +248,14 @@ fn Pager.recover(self, end: Size) {
 
   // A killed writer may have left one copy unsynced. It has to be safe before the other is touched.
   @file.sync()
+
+  // A copy whose sync fails stays torn on the disk, but reads back whole. So it's first mended with
+  // an older generation, which keeps it the spare until the disk is known to have it whole.
+  if not @is_spare_current {
+    older = Header { ..@header, generation: max(@header.generation - 1, 0) }
+    write_header_copy(@file, @spare_copy, older.encode())
+    @file.sync()
+  }
 
   // The copies are written even if they look right, because bytes whose sync failed still read back
   // from the cache. A torn or older copy goes first, so that the only good one is never at risk.

@@ -6,9 +6,12 @@
   choices are to skip that row, or to start a new accession under the old name.
 - **Does a later missing call replace a known one?** Here it does, since that's the only way for a
   correction to withdraw a wrong call. So a failed retest also makes the call unknown.
-- **Is `m=A or not m=A` true of a sample whose call at `m` is missing?** Here it's unknown, as in SQL,
-  because missing calls "stay unknown". But `m=A or n=B` finds a sample that's known to have `n=B`,
-  whatever happened at `m`.
+- **Is `m=A or not m=A` true of a sample whose call at `m` is missing?** Here it's unknown, as in
+  SQL, because missing calls "stay unknown". But `m=A or n=B` finds a sample that's known to have
+  `n=B`, whatever happened at `m`.
+- **Should one bad copy of the header be reported?** Here it isn't, since a power cut can leave
+  that. But rule 7 then can't hold if the disk loses a commit's write of one copy and also loses or
+  damages the other. That file looks just like one whose commit never finished.
 
 ## Rules that must always hold
 1. A search for samples that lack a variant finds only those known to have a different one. A
@@ -23,7 +26,8 @@
 ## Other rules that a user would notice
 - An accession that was never tested at a marker is unknown there, like one whose call is missing.
 - Names are case-sensitive. In a batch, spaces around them are dropped, and a control character or a
-  blank accession or marker is refused. A query's keywords and a batch's headings may be in any case.
+  blank accession or marker is refused. A query's keywords and a batch's headings may be in any
+  case.
 - A call is one opaque name, so `A/T` differs from `A`, and from `T/A`.
 - A batch's columns may be in any order, and others are ignored. One bad line refuses the batch.
 - Within a batch, the last result for an accession and a marker counts.
@@ -36,7 +40,6 @@
 - Searches and checks share the store and never write to it. A load or a deletion waits to have it
   alone.
 - The space that an unfinished batch took is given back by the next load or deletion.
-- One copy of the header that's damaged or out of date isn't reported, since a power cut can leave
-  that. The newest whole copy counts, and the next load or deletion mends the other.
+- If one copy of the header is damaged or out of date, the next load or deletion mends it.
 - A store from before headers had a generation still opens, and gets one at its next commit. Until
   then its first whole copy counts. After that, the earlier program calls its header damaged.

@@ -33,10 +33,10 @@ one of `()=!"`, or is `not`, and double any quote inside it. A search lists the 
 the query is known to be true, by SQL's three-valued logic.
 
 **The exit code** is 1 for a request that's refused and changes nothing, 2 for a wrong command line,
-and 3 if a file or standard output can't be read or written, or the store is damaged. It's 141 if the
-output's reader goes away, as after `| head`, 102 if memory runs out, and 101 for a bug. A load or a
-deletion that doesn't print `saved` is whole or absent, and is safe to run again. If it's only that
-line that can't be written, the message says that the change was saved.
+and 3 if a file or standard output can't be read or written, or the store is damaged. It's 141 if
+the output's reader goes away, as after `| head`, 102 if memory runs out, and 101 for a bug. A load
+or a deletion that doesn't print `saved` is whole or absent, and is safe to run again. If it's only
+that line that can't be written, the message says that the change was saved.
 
 ## How it's stored
 A store is one file of 4,096-byte pages, each of which has a checksum. Pages 0 and 1 are copies of
@@ -52,23 +52,51 @@ about 600 MB. On a four-core machine, those 20 million results load in 3 and 6 s
 330 MB of memory. A short search or a small correction then takes under 0.1 s.
 
 ## What's proved
-- Given the bitmaps and a parsed query of any depth, a search selects exactly the accessions that
-  aren't deleted and for which three-valued logic says true. Each of them satisfies the query
-  whatever its missing calls turn out to be.
-- Recording a call leaves the accession with just that variant, or none if it's missing, and changes
-  no other accession's call.
-- A deletion removes just the accessions that it names from the live bitmap, and enrolling a batch's
-  accessions changes no existing one's bit there.
-- A commit never overwrites a page that's listed as in use, and recovery never cuts one off. Neither
-  writes a copy of the header until its earlier writes have been synced.
+The proofs about stored data suppose that the disk gives back what was written.
+
+**Searching**
+- Given a parsed query of any depth, a search lists exactly the accessions that aren't deleted and
+  for which three-valued logic says true, from the bitmaps that the catalog leads to. Each of them
+  satisfies the query whatever its missing calls turn out to be. A search never writes.
+
+**Loading and deleting**
+- Once a parsed batch has been added, each call in the new catalog's pages is the batch's last for
+  that accession and marker, or else is as it was. This supposes that no two accessions had the same
+  name, and enrolling is proved to keep that so.
+- Each of a batch's names gets its own number, and is live. Other accessions keep their names, and
+  none is deleted or comes back. Enrolling refuses a batch just when it names a deleted accession.
+- A deletion takes just the accessions that it names out of the live bitmap. It's refused just when
+  one of them was never loaded.
+- Bitmaps and names read back from their pages as they were written. The catalog and the header
+  decode as they were encoded.
+
+**Committing**
+- Apart from the header, no command overwrites or cuts off a page that the catalog which it read
+  refers to, or that the catalog itself was read from.
+- Neither a commit nor recovery writes a copy of the header until its own earlier writes have been
+  synced. A commit's header is newer than the one that was read, and no whole copy was newer than
+  that.
+- Recovery only writes headers that lead to the state that was read, and mends the other copy before
+  it touches the one that it read.
 - A command commits at most once, and only reports `saved` after its commit has synced both copies.
+- A command takes the store's lock before it reads a page, and only writes under an exclusive one.
 
 ## What's only tested
-- Parsing batches and queries, matching names to numbers, listing the pages in use, and writing
-  bitmaps to pages and reading them back. The whole command is compared with a slow model.
-- That those steps add up to crash safety. Simulations try a kill, a power cut and a disk error at
-  each file operation, and again during recovery. A script also kills the real program as it loads.
+- Parsing batches and queries, printing, and the counts that commands report. The whole command is
+  compared with a slow model.
+- The few lines in src/store.stet that pass a change from one proved step to the next, and keeping
+  the catalog's bytes in a chain of pages.
+- That the rules for committing add up to crash safety. Simulations give the whole command a kill, a
+  power cut and a disk error at each write and sync, and a second during recovery, on a store in
+  which the names, the catalog and each bitmap take several pages. The pager alone gets runs of up
+  to six faults.
+- That the real program survives a kill. One script kills it at random, and fails unless ten kills
+  fall inside a commit. Another kills a load, and then the next, before each write and sync. That
+  one is skipped without `strace`.
+- That damage to a page, or any one write that the disk loses, is reported or changes no answer, and
+  that `check` reads every page in use.
 - That commands which run at the same time take turns.
 
 Checksums are checked at run time, on every page that's read. They detect damage, but can't repair
-it, so keep backups.
+it, so keep backups. If the disk loses a commit from both copies of the header, the store can open
+as it was before that commit, with no report.

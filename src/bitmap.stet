@@ -93,8 +93,6 @@ proof fn words_have_the_bits_of_their_bytes(bitmap: Bitmap, bytes: [u8]) {
     if accession / 64 < bitmap.words.size {
       loaded_word_has_bytes(bytes, 8 * (accession / 64))
       a_bit_is_in_its_byte(bitmap.words[accession / 64], accession % 64)
-      prove bytes[accession / 8] == byte_of(bitmap.words[accession / 64], accession % 64 / 8)
-      prove accession % 64 % 8 == accession % 8
     }
   }
 }

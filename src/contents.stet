@@ -48,10 +48,6 @@ pub fn Catalog.page_numbers(self) -> List<PageNumber> {
       if @names.uses_page(number) or @live.uses_page(number) { numbers.has(number) }
     }
 
-    invariant every marker, done in @markers, number: PageNumber {
-      if not _rest.has(marker) and column_uses_page(done, number) { numbers.has(number) }
-    }
-
     numbers.append(column_page_numbers(column))
   }
 
@@ -64,13 +60,7 @@ fn column_page_numbers(column: StoredColumn) -> List<PageNumber> {
   }
 
   var numbers = List<PageNumber>()
-  for _, blob in column {
-    invariant every variant, done in column, number: PageNumber {
-      if not _rest.has(variant) and done.uses_page(number) { numbers.has(number) }
-    }
-
-    numbers.append(blob.page_numbers())
-  }
+  for _, blob in column { numbers.append(blob.page_numbers()) }
 
   numbers
 }

@@ -65,14 +65,6 @@ pub fn Roster.enroll(edit self, wanted: Names) -> List<Size> {
   var numbers = List<Size>()
   for position, name in wanted.list {
     invariant numbers.size == position and (old self).named().is_prefix_of(@named())
-    invariant every accession in 0..old @size { @live.has(accession) == (old @live).has(accession) }
-    invariant every done, accession in numbers {
-      accession < @size and @named()[accession] == wanted.list[done] and @live.has(accession)
-    }
-
-    invariant every accession in old @size..@size {
-      numbers.has(accession) and not (old self).named().has(@named()[accession])
-    }
 
     numbers.push(existing[position] else @append(name))
   }
@@ -98,17 +90,12 @@ fn Roster.look_up(self, wanted: Names) -> List<Size?> {
 
   var existing = List<Size?>.filled(wanted.list.size, none)
   for accession, name in @list() {
-    invariant existing.size == wanted.list.size
     invariant every position, found in existing {
       if found is some(number) {
         number < accession and @named()[number] == wanted.list[position] and @live.has(number)
       } else {
         every earlier in 0..accession { @named()[earlier] != wanted.list[position] }
       }
-    }
-
-    invariant every earlier in 0..accession, other in wanted.list {
-      @live.has(earlier) or @named()[earlier] != other
     }
 
     position = wanted.find(name) else continue
@@ -148,9 +135,6 @@ proof fn a_name_is_one_more_line(names: [u8], name: [u8]) {
   if end < names.size {
     a_name_is_one_more_line(names[end + 1..], name)
     parts_join(names[..end], '\n', names[end + 1..] + name + "\n")
-    prove names + name + "\n" == names[..end] + ['\n'] + (names[end + 1..] + name + "\n")
-  } else {
-    parts_join(name, '\n', [])
   }
 }
 

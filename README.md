@@ -79,7 +79,7 @@ The proofs about stored data suppose that the disk gives back what was written.
 - Recovery only writes headers that lead to the state that was read, and mends the other copy before
   it touches the one that it read.
 - A command commits at most once, and only reports `saved` after its commit has synced both copies.
-- A command takes the store's lock before it reads a page, and only writes under an exclusive one.
+- A command takes a lock before it reads a page, and an exclusive one before it changes a page.
 
 ## What's only tested
 - Parsing batches and queries, printing, and the counts that commands report. The whole command is
@@ -95,7 +95,7 @@ The proofs about stored data suppose that the disk gives back what was written.
   one is skipped without `strace`.
 - That damage to a page, or any one write that the disk loses, is reported or changes no answer, and
   that `check` reads every page in use.
-- That commands which run at the same time take turns.
+- That the lock is held for long enough that commands which run at the same time take turns.
 
 Checksums are checked at run time, on every page that's read. They detect damage, but can't repair
 it, so keep backups. If the disk loses a commit from both copies of the header, the store can open

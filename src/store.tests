@@ -1,3 +1,4 @@
+import codec
 import system { FakeDisk }
 import ./blob { Blob }
 import ./contents
@@ -84,4 +85,33 @@ test "whole pages that don't make sense are reported as damage" {
     )
   )
   expect check("store") fails pager.Damage.contents
+}
+
+// The pages of a real store, without the zeros at their ends. It had the batch p,m,A q,m,T r,m,?
+// s,m,T, and then s was deleted. Curators have such files, so never make this one again.
+const sample_pages: List<Text> = [
+  "73656564626974732073746f72652031570000000000000008000000000000005d2b126212a1b0f102",
+  "73656564626974732073746f72652031570000000000000008000000000000005d2b126212a1b0f102",
+  "01",
+  "0a",
+  "700a710a720a730a",
+  "0f",
+  "000000000000000000000000835f106a975af6822f3efcfa6182766b87ab051b272b1dd708822f3efcfa6182"
+    + "766b87ab041b3e8812860862416d644141822f3efcfa6182766b87ab021bd7f75c5a084154822f3efcfa6182"
+    + "766b87ab031b12df1a1108",
+  "07",
+  "000000000000000000000000835f106a975af6822f3efcfa6182766b87ab071bf1af59de08822f3efcfa6182"
+    + "766b87ab041b3e8812860862416d644141822f3efcfa6182766b87ab021bd7f75c5a084154822f3efcfa6182"
+    + "766b87ab031b12df1a1108",
+]
+
+test "a store that an earlier version saved is still read, and can be added to" {
+  Fs.files["store"] =
+    sample_pages.flat_map(page => layout.padded(codec.from_hex(page) else panic("it's hex")))
+  expect check("store") == Summary { accessions: 3, deleted: 1, markers: 1 }
+  expect found("m=A") == "p"
+  expect found("m!=A") == "q"
+
+  load_rows("r,m,T\nt,m,T")
+  expect found("m!=A") == "q r t"
 }

@@ -96,6 +96,14 @@ test "so it is if a torn header's mending fails to sync, and then the power fail
   )
 }
 
+test "a new store still opens after those faults" {
+  pager.create("store")
+  _ = save_with_fault(1, :power_cut(each(1..4)), each(0..10))
+  _ = save_with_fault(2, :disk_error, each(0..5))
+  _ = save_with_fault(3, :power_cut(each(1..4)), each(0..5))
+  _ = pager.open("store")
+}
+
 type Position = Int where 0 <= it < positions
 
 test "so it is after a run of power cuts, however they tear" (

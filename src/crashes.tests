@@ -2,7 +2,7 @@
 // disk is a harsh one, where a torn write may leave garbage.
 import io
 import system { FakeDisk }
-import ./layout { PageRef, page_size }
+import ./layout { Header, PageRef, page_size }
 import ./pager
 
 fn harsh_disk() -> FakeDisk {
@@ -31,9 +31,11 @@ fn save(version: u8) {
   transaction.commit(layout.ChainPage { next: link, bytes: [] }.encode())
 }
 
+// Returns 0 if no version has been saved.
 fn saved_version() -> u8 {
   saved = pager.open("store")
-  page = saved.read(link_in(saved.root) else panic("a version was saved"))
+  link = link_in(saved.root) else return 0
+  page = saved.read(link)
   expect page.all(byte => byte == page[0])
   page[0]
 }
@@ -59,11 +61,28 @@ fn save_with_fault(version: u8, fault: Fault, position: Int) -> Bool {
   is_saved
 }
 
-// Runs one save for each fault, and then cuts the power.
-fn check_saves(faults: [(Fault, Int)], last_seed: Int) {
+type Start = empty | saved_once | from_before_generations
+
+// Makes the store, and returns its version.
+fn create_store(start: Start) -> u8 {
   pager.create("store")
+  if start is :empty { return 0 }
   save(1)
-  var reported: u8 = 1, tried: u8 = 1
+  if start is :from_before_generations {
+    header = Header.decode(Fs.files["store"][..page_size]) else panic("it was just saved")
+    page = Header { ..header, generation: 0 }.encode()
+    file = io.open_to_write("store")
+    file.write_at(0, page + page)
+    file.sync()
+  }
+
+  1
+}
+
+// Runs one save for each fault, and then cuts the power.
+fn check_saves(start: Start, faults: [(Fault, Int)], last_seed: Int) {
+  var reported = create_store(start)
+  var tried = reported
   for (fault, position) in faults {
     tried += 1
     if save_with_fault(tried, fault, position) { reported = tried }
@@ -82,6 +101,7 @@ test "a commit is whole or absent after two faults, and is kept once it's report
   set_time_limit(120s)
   faults: List<Fault> = [:disk_error, :power_cut(0), :power_cut(1), :power_cut(2), :power_cut(3)]
   check_saves(
+    each(Start.all),
     [(each(faults), each(0..positions)), (each(faults), each(0..positions))],
     last_seed: 0,
   )
@@ -91,7 +111,8 @@ test "so it is if a torn header's mending fails to sync, and then the power fail
   set_time_limit(120s)
   tear = Fault.power_cut(each(1..4))
   check_saves(
-    [(tear, each(10..positions)), (:disk_error, each(0..10)), (tear, each(0..10))],
+    each(Start.all),
+    [(tear, each(0..positions)), (:disk_error, each(0..10)), (tear, each(0..10))],
     last_seed: 0,
   )
 }
@@ -107,17 +128,20 @@ test "a new store still opens after those faults" {
 type Position = Int where 0 <= it < positions
 
 test "so it is after a run of power cuts, however they tear" (
+  start: Start,
   cuts: [(u16, Position); 6],
   seed: u16,
 ) {
-  check_saves(cuts.map(((tear, position)) => (Fault.power_cut(tear), Int(position))), seed)
+  check_saves(start, cuts.map(((tear, position)) => (Fault.power_cut(tear), Int(position))), seed)
 }
 
 test "so it is after a run of power cuts and disk errors" (
+  start: Start,
   faults: [(u16?, Position); 6],
   seed: u16,
 ) {
   check_saves(
+    start,
     faults.map(
       ((tear, position)) => (
         if tear is some(how) { Fault.power_cut(how) } else { Fault.disk_error },

@@ -83,6 +83,15 @@ fn read_saved_state(take file: io.File) -> Pager {
     }
   }
 
+  // The spare only passes for current if it has that header too.
+  claim if succeeds and result.is_spare_current {
+    any io.File.read_exact(_, at, _) returned got {
+      at == Int(result.spare_copy) * page_size
+        and got is some(page)
+        and Header.decode(page) == result.header
+    }
+  }
+
   first_page = file.read_exact(0, page_size) else []
   first = Header.decode(first_page)
   second = Header.decode(file.read_exact(page_size, page_size) else [])
@@ -228,6 +237,13 @@ fn Pager.recover(self, end: Size) {
       and header.root == @header.root
       and header.root_size == @header.root_size
       and header.generation <= @header.generation
+  }
+
+  // Until a write to a bad spare has been synced, the next run can still tell that it's the spare.
+  claim before io.File.write_at(_, _, data) {
+    if not @is_spare_current and io.File.write_at never called {
+      Header.decode(data) is some(header) and header.generation < @header.generation
+    }
   }
 
   // The copy that was read is only written once the spare is the same.

@@ -63,8 +63,11 @@ pub const signature = "seedbits store 1"
 
 const generation_offset = signature.size + 8 + link_size + 4
 
-// The generation counts commits, so it tells which of two whole copies is newer.
-pub data Header { root_size: Size = 0, root: PageRef? = none, generation: Size = 0 }
+// Each commit adds one to the generation, so it tells which of two whole copies is newer. It's
+// signed, since recovery needs an older one even for a store that's at 0.
+pub type Generation = Int where -(1 << 56) <= it <= 1 << 56
+
+pub data Header { root_size: Size = 0, root: PageRef? = none, generation: Generation = 0 }
 
 pub fn Header.encode(self) -> List<u8> {
   var page = copy signature.bytes
@@ -74,9 +77,9 @@ pub fn Header.encode(self) -> List<u8> {
   // Headers had no generation at first, and zeros in its place. The checksum leaves out a
   // generation of 0, so those are still whole.
   var covered = copy page
-  if @generation > 0 { covered.put_le64(u64(@generation)) }
+  if @generation != 0 { covered.put_le64(u64.wrap(@generation)) }
   page.put_le32(checksum(covered))
-  page.put_le64(u64(@generation))
+  page.put_le64(u64.wrap(@generation))
   padded(page)
 }
 
@@ -86,7 +89,7 @@ pub proof fn a_header_reads_back(header: Header) { claim Header.decode(header.en
 pub fn Header.decode(page: [u8]) -> Header? {
   if page.size != page_size { return none }
   root_size = try Size.of(try Int.of(page.load_le64(signature.size)))
-  generation = try Size.of(try Int.of(page.load_le64(generation_offset)))
+  generation = try Generation.of(Int.wrap(page.load_le64(generation_offset)))
   header = Header { root_size, root: link_at(page, signature.size + 8), generation }
   if header.encode() == page { header } else { none }
 }

@@ -4,7 +4,7 @@ test "a header reads back" (header: Header) { expect Header.decode(header.encode
 
 test "a header with any bit flipped is refused" {
   root = PageRef { number: 7, checksum: 99 }
-  var page = Header { root_size: 5000, root, generation: each(0, 1) }.encode()
+  var page = Header { root_size: 5000, root, generation: each(-1, 0, 1) }.encode()
   for at in 0..page_size {
     for bit in 0..8 {
       page[at] ^= u8(1) << bit

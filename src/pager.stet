@@ -6,7 +6,7 @@
 // it also does no harm if the disk loses one of those writes.
 import bitset { BitSet }
 import io
-import ./layout { ChainPage, Header, PageNumber, PageRef, page_size }
+import ./layout { ChainPage, Generation, Header, PageNumber, PageRef, page_size }
 
 pub type Damage = not_a_store | header | page(Int) | contents
 
@@ -106,8 +106,9 @@ fn read_saved_state(take file: io.File) -> Pager {
   pager
 }
 
-// Two copies of one generation only differ in a store from before there were generations. The first
-// counts then, since a commit writes it first.
+// Two copies of one generation can differ in a store from before there were generations, where the
+// first counts since a commit writes it first. They also can after an unfinished commit, and then
+// either will do.
 fn newest(first: Header?, second: Header?) -> Header? {
   if first is some(a) and second is some(b) and b.generation > a.generation { return second }
   first else second
@@ -268,8 +269,8 @@ fn Pager.recover(self, end: Size) {
   // A copy whose sync fails stays torn on the disk, but reads back whole. So it's first mended with
   // an older generation, which keeps it the spare until the disk is known to have it whole.
   if not @is_spare_current {
-    older = Header { ..@header, generation: max(@header.generation - 1, 0) }
-    write_header_copy(@file, @spare_copy, older.encode())
+    generation = Generation.of(@header.generation - 1) else fail Damage.contents
+    write_header_copy(@file, @spare_copy, Header { ..@header, generation }.encode())
     @file.sync()
   }
 
@@ -335,7 +336,7 @@ pub fn Transaction.commit(take self, root: [u8]) {
       and (at < header_bytes or not (old @in_use).has(at / page_size))
   }
 
-  generation = Size.of(@saved.header.generation + 1) else fail Damage.contents
+  generation = Generation.of(@saved.header.generation + 1) else fail Damage.contents
 
   // Each page links to the next one's checksum, so the last is written first.
   var next: PageRef? = none

@@ -99,6 +99,10 @@ test "a generation never wraps around" {
   create("store")
   put_header(:first, Header { generation: 1 << 56 })
   expect save_root("one") fails Damage.contents
+
+  put_header(:first, Header { generation: -(1 << 56) })
+  flip_byte(page_size)
+  expect save_root("one") fails Damage.contents
 }
 
 test "damage is reported" {

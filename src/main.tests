@@ -55,6 +55,14 @@ test "a variant that no call has gets a warning, as it may be mistyped" with sce
   })
 }
 
+test "a search for what lacks a variant never lists a carrier, even with a space after it"
+    with scenarios {
+  with_store(() => {
+    expect run_command("load db -", input: "accession,marker,call\np,m,A\u{a0}\n").exit_code == 0
+    expect run_command(each("search db 'm!=A\u{a0}'", `search db 'm!="A "'`)) == printed("q\n")
+  })
+}
+
 test "a request that's refused changes nothing" with scenarios {
   with_store(() => {
     expect run_command("delete db q").exit_code == 0

@@ -1,4 +1,5 @@
 import codec
+import scan
 import system { FakeDisk }
 import ./blob { Blob }
 import ./contents
@@ -69,6 +70,48 @@ test "a first name that starts with a byte order mark is a name like any other" 
   expect delete("store", ["\u{feff}p"]) == 1
   expect load_rows("\u{feff}p,m,T") fails roster.Refusal.deleted("\u{feff}p")
   expect found("m!=A") == "p"
+}
+
+table Piece       | text: Str {
+  letter          | "A"
+  accented        | "é"
+  missing         | "NA"
+  keyword         | "not"
+  punctuation     | ",\"(!=)"
+  byte_order_mark | "\u{feff}"
+  space           | " "
+  tab             | "\t"
+  no_break_space  | "\u{a0}"
+  wide_space      | "\u{3000}"
+}
+
+type Spelling = List<Piece> where 1 <= it.size <= 3
+
+fn spelled(pieces: Spelling) -> Text { pieces.map(piece => piece.text).join("") }
+
+// A batch and a query quote a name in the same way.
+fn quoted(pieces: Spelling) -> Text { "\"{spelled(pieces).replace("\"", "\"\"")}\"" }
+
+test "a name that a batch accepts means the same in a query and in a deletion" (
+  accession: Spelling,
+  marker: Spelling,
+  call: Spelling,
+) {
+  pager.create("store")
+  (m, variant) = (quoted(marker), quoted(call))
+  load_rows("other,{m},Z\n{quoted(accession)},{m},{variant}") catch batch.BadLine(_) { return }
+
+  carrier = found("{m}!=Z")
+  if carrier.is_empty() {
+    // The batch took the call for a missing one.
+    expect found("{m}!={variant}") fails scan.ParseError { .. }
+  } else {
+    expect found("{m}={variant}") == carrier
+    expect found("{m}!={variant}") == "other"
+  }
+
+  expect delete("store", [spelled(accession)]) == 1
+  expect found("{m}=Z or {m}!=Z") == "other"
 }
 
 test "whole pages that don't make sense are reported as damage" {

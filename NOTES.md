@@ -25,9 +25,9 @@
 
 ## Other rules that a user would notice
 - An accession that was never tested at a marker is unknown there, like one whose call is missing.
-- Names are case-sensitive. In a batch, spaces around them are dropped, and a control character or a
-  blank accession or marker is refused. A query's keywords and a batch's headings may be in any
-  case.
+- Names are case-sensitive. Spaces around them are dropped, in a batch, a query or a deletion, even
+  inside quotes. In a batch, a control character or a blank accession or marker is refused. A
+  query's keywords and a batch's headings may be in any case.
 - A call is one opaque name, so `A/T` differs from `A`, and from `T/A`.
 - A batch's columns may be in any order, and others are ignored. One bad line refuses the batch.
 - Within a batch, the last result for an accession and a marker counts.

@@ -6,6 +6,9 @@ import unicode
 // Calls that always mean that the test came back missing.
 pub const missing_calls: List<Text> = ["", "?", "NA"]
 
+// The spaces around a name aren't part of it, whether it's in a batch, a query or a deletion.
+pub fn name_in(text: Str) -> Str { unicode.trim(text) }
+
 // Distinct names, numbered in the order that they first appeared.
 pub type Names { pub readonly list: List<Text> = [], numbers: Map<Text, u32> = Map() }
   claim every number, name in @list { @numbers.get(name) is some(found) and found == number }
@@ -78,7 +81,7 @@ pub unique type Reader {
 pub fn Reader.new(also_missing: [Text] = []) -> Reader {
   var rows = csv.line_reader(',')
   rows.max_row_bytes = system.no_limit
-  Reader { rows, missing: missing_calls + also_missing.map(call => Text(unicode.trim(call))) }
+  Reader { rows, missing: missing_calls + also_missing.map(call => Text(name_in(call))) }
 }
 
 pub fn Reader.add_line(edit self, line: [u8]) { @handle(@rows.add_line(line)) }
@@ -127,13 +130,13 @@ fn Batch.add_row(edit self, cells: [Text], heading: Heading, missing: [Text], li
     fail BadLine { line, problem: "expected {heading.size} cells, but there are {cells.size}" }
   }
 
-  accession = @accessions.number_for(unicode.trim(cells[heading.accession]), "accession", line)
+  accession = @accessions.number_for(name_in(cells[heading.accession]), "accession", line)
 
-  marker = unicode.trim(cells[heading.marker])
+  marker = name_in(cells[heading.marker])
   check_name(marker, "marker", line)
   edit results = @markers.get_or_insert_by(marker, () => Results {})
 
-  variant = unicode.trim(cells[heading.call])
+  variant = name_in(cells[heading.call])
   call: u32? = if missing.any(spelling => spelling == variant) {
     none
   } else {

@@ -62,18 +62,19 @@ const name_bytes = ascii_set_where(c => c > ' ' and c is not '(' | ')' | '=' | '
 
 // Reads a bare name, or one in double quotes, where "" stands for a quote.
 fn read_name(edit input: Scanner, what: Str) -> Text {
-  var name = ""
+  var written = ""
   if input.eat_token("\"") {
     loop {
-      name.add(input.eat_until('"'))
+      written.add(input.eat_until('"'))
       if not input.eat("\"") { fail input.error("expected a closing quote") }
       if not input.eat("\"") { break }
-      name.push('"')
+      written.push('"')
     }
   } else {
-    name.add(input.eat_chars_while(is_name_char))
+    written.add(input.eat_chars_while(is_name_char))
   }
 
+  name = batch.name_in(written)
   if name.is_empty() { fail input.error("expected {what}") }
 
   name

@@ -35,6 +35,7 @@ test "a mistake is reported with its column" {
   expect parsed("a") == "2: expected = or !="
   expect parsed("a=") == "3: expected a variant"
   expect parsed(`a=""`) == "5: expected a variant"
+  expect parsed(`a=" "`) == "6: expected a variant"
   expect parsed("a==1") == "3: expected a variant"
   expect parsed("a=1 and") == "8: expected a marker"
   expect parsed("a=1 b=2") == "5: expected an operator or the end of the query"
@@ -45,6 +46,7 @@ test "a mistake is reported with its column" {
 
 test "a missing call isn't something to compare with" {
   expect parsed("a=NA") == "3: NA is a missing call, and not a variant"
+  expect parsed(`a=" NA"`) == "3: NA is a missing call, and not a variant"
   expect parsed("a != ?") == "6: ? is a missing call, and not a variant"
 }
 

@@ -34,7 +34,8 @@ pub fn load(path: Path, batch: Batch) {
 }
 
 // Deletes all of the accessions or none, and returns how many weren't deleted already.
-pub fn delete(path: Path, names: [Text]) -> Size {
+pub fn delete(path: Path, written: [Text]) -> Size {
+  names = written.map(text => Text(batch.name_in(text)))
   var count: Size = 0
   change(path, (edit _catalog, edit roster, edit _transaction) => { count = roster.delete(names) })
   count

@@ -11,7 +11,9 @@ with Fs, Disk, FileInfo, FileControl = FakeDisk.new()
 
 fn load_rows(rows: Str) { load("store", parse_batch("accession,marker,call\n{rows}")) }
 
-fn found(text: Str) -> Text { find("store", query.parse(text)).names.lines().join(" ") }
+fn found(text: Str) -> Text {
+  find("store", query.parse(text)).names.replace("\n", " ").trim()
+}
 
 test "batches add up, and a correction replaces one call" {
   pager.create("store")

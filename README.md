@@ -67,6 +67,7 @@ The proofs about stored data suppose that the disk gives back what was written.
   none is deleted or comes back. Enrolling refuses a batch just when it names a deleted accession.
 - A deletion takes just the accessions that it names out of the live bitmap. It's refused just when
   one of them was never loaded.
+- Every commit's catalog leads to the names, the live bitmap and the calls that it was given.
 - Bitmaps and names read back from their pages as they were written. The catalog and the header
   decode as they were encoded.
 

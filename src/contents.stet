@@ -140,7 +140,7 @@ pub fn read_roster(saved: Pager, catalog: Catalog) -> Roster {
   Roster(names, read_bitmap(saved, catalog.live))
 }
 
-pub fn write_roster(edit catalog: Catalog, roster: Roster, edit transaction: Transaction) {
+fn write_roster(edit catalog: Catalog, roster: Roster, edit transaction: Transaction) {
   claim every pages: Pages {
     if succeeds and file_has(pages) { catalog.stores_roster(pages, roster) }
   }
@@ -149,6 +149,21 @@ pub fn write_roster(edit catalog: Catalog, roster: Roster, edit transaction: Tra
 
   catalog.names = catalog.names.rewritten(roster.names, edit transaction)
   catalog.live = write_bitmap(roster.live, catalog.live, edit transaction)
+}
+
+// Ends the transaction, making this roster and the catalog's calls the store's state.
+pub fn commit(take catalog: Catalog, roster: Roster, take transaction: Transaction) {
+  claim if succeeds { Transaction.commit returned _ }
+  claim before Transaction.commit(_, root) {
+    bytes.try_decode<Catalog>(root) is some(committed)
+      and committed.markers == (old catalog).markers
+      and every pages: Pages {
+        if file_has(pages) { committed.stores_roster(pages, roster) }
+      }
+  }
+
+  write_roster(edit catalog, roster, edit transaction)
+  transaction.commit(bytes.encode(catalog))
 }
 
 pub fn read_column(saved: Pager, stored: StoredColumn) -> Column {

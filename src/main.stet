@@ -50,6 +50,9 @@ fn run(command: Command) {
   // A batch is one commit, so it can't be saved in part.
   claim pager.Transaction.commit.calls.size <= 1
 
+  // No commit gets around the claim that it has the accessions' names and deletions.
+  claim never uses pager.Transaction.commit except [contents.commit]
+
   // Only whole pages are written, and none of the saved state's but the header is overwritten.
   claim before io.File.write_at(_, at, data) {
     at % page_size == 0

@@ -1,5 +1,4 @@
 // The engine's operations. Each opens the store, takes its lock, and has let go when it returns.
-import bytes
 import io
 import ./batch { Batch }
 import ./contents { Catalog }
@@ -22,8 +21,7 @@ fn change<E>(path: Path, work: fn(edit Catalog, edit Roster, edit Transaction) f
   var roster = contents.read_roster(saved, catalog)
   var transaction = saved.begin(catalog.page_numbers())
   work(edit catalog, edit roster, edit transaction)
-  contents.write_roster(edit catalog, roster, edit transaction)
-  transaction.commit(bytes.encode(catalog))
+  contents.commit(catalog, roster, transaction)
 }
 
 // Saves the whole batch or none of it.

@@ -1,3 +1,4 @@
+import bytes
 import codec
 import scan
 import system { FakeDisk }
@@ -33,6 +34,14 @@ test "a deleted accession stays deleted, and a batch that names it is refused wh
   expect load_rows("p,m,T\nq,m,T") fails roster.Refusal.deleted("q")
   expect found("m=A") == "p"
   expect found("m!=A") == ""
+}
+
+test "the last accession can be deleted" {
+  pager.create("store")
+  load_rows("p,m,A")
+  expect delete("store", ["p"]) == 1
+  expect found("m=A") == ""
+  expect check("store") == Summary { accessions: 0, deleted: 1, markers: 1 }
 }
 
 test "a marker is known once it has any result, even a missing one" {

@@ -32,6 +32,10 @@ test "a missing call is never taken for a variant" {
   expect read_back("{header}p,m,./.\nq,m,N", also_missing: ["./."]) == "p/m/- q/m/N"
 }
 
+test "a lab's word for missing is read like any name: without its spaces, but in its case" {
+  expect read_back("{header}p,m,n\nq,m,N", also_missing: [" n\u{a0}"]) == "p/m/- q/m/N"
+}
+
 test "a mistake is reported with its line" {
   expect read_back("") == "1: there's no header row"
   expect read_back("p,m,A") == "1: the header has no column called accession"

@@ -11,7 +11,17 @@
   `n=B`, whatever happened at `m`.
 - **Should one bad copy of the header be reported?** Here it isn't, since a power cut can leave
   that. But rule 7 then can't hold if the disk loses a commit's write of one copy and also loses or
-  damages the other. That file looks just like one whose commit never finished.
+  damages the other. That file looks just like one whose commit never finished, so a deleted
+  accession can turn up again while `check` says ok. The other choice is for `check` to warn of a
+  bad copy, which it would also do after a harmless power cut.
+- **Should a batch's last line have to end with a line break?** Here it needn't, as in any CSV. But
+  if the program that pipes in a batch dies, what arrived is saved, and a last call of `A/T` can be
+  cut to `A`. Asking for the line break would catch most such cuts, and refuse some whole files.
+- **Should a batch that repeats its header row be refused?** Here that row is a result, for an
+  accession called `accession`. So if two files are joined with `cat`, and the second has its
+  columns in another order, its results are saved under the wrong names.
+- **Must a marker with many thousands of variants be fast?** Here it needn't be. Each variant has
+  its own bitmap, so time and memory grow with accessions times variants, as README.md says.
 
 ## Rules that must always hold
 1. A search for samples that lack a variant finds only those known to have a different one. A
@@ -43,3 +53,6 @@
 - If one copy of the header is damaged or out of date, the next load or deletion mends it.
 - A store from before headers had a generation still opens, and gets one at its next commit. Until
   then its first whole copy counts. After that, the earlier program calls its header damaged.
+- `check` doesn't look for two accessions with one name. Only an early version could make those,
+  when a store's first name began with a byte order mark. Searches treat them as two samples, and a
+  deletion removes both.

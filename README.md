@@ -51,6 +51,10 @@ at 20 markers with three variants each take 16 MB, but 400 accessions at 50,000 
 about 600 MB. On a four-core machine, those 20 million results load in 3 and 6 seconds, with about
 330 MB of memory. A short search or a small correction then takes under 0.1 s.
 
+A load or a search holds all of a marker's bitmaps in memory, and goes through them for each result
+or comparison. A million results with 1,000 variants at one marker load in under 3 seconds. But
+80,000 that all differ take up to 23 seconds and 450 MB.
+
 ## What's proved
 The proofs about stored data suppose that the disk gives back what was written.
 
@@ -78,19 +82,20 @@ The proofs about stored data suppose that the disk gives back what was written.
   synced. A commit's header is newer than the one that was read, and no whole copy was newer than
   that.
 - Recovery only writes headers that lead to the state that was read, and mends the other copy before
-  it touches the one that it read.
+  it touches the one that it read. If that copy was torn or out of date, it first gets an older
+  generation, so that it can't pass for the good one before it has been synced.
 - A command commits at most once, and only reports `saved` after its commit has synced both copies.
 - A command takes a lock before it reads a page, and an exclusive one before it changes a page.
 
 ## What's only tested
-- Parsing batches and queries, printing, and the counts that commands report. The whole command is
-  compared with a slow model.
+- Parsing batches and queries, dropping the spaces around names, printing, and the counts that
+  commands report. The whole command is compared with a slow model.
 - The few lines in src/store.stet that pass a change from one proved step to the next, and keeping
   the catalog's bytes in a chain of pages.
 - That the rules for committing add up to crash safety. Simulations give the whole command a kill, a
   power cut and a disk error at each write and sync, and a second during recovery, on a store in
   which the names, the catalog and each bitmap take several pages. The pager alone gets runs of up
-  to six faults.
+  to six faults, on a new store, a used one and one from before headers had a generation.
 - That the real program survives a kill. One script kills it at random, and fails unless ten kills
   fall inside a commit. Another kills a load, and then the next, before each write and sync. That
   one is skipped without `strace`.

@@ -1,14 +1,6 @@
 # Notes
 
 ## Open questions
-- **Can a deleted accession come back?** The spec says that it never turns up, so deletion is
-  permanent here, and a batch that has a result for a deleted accession is refused whole. The other
-  choices are to skip that row, or to start a new accession under the old name.
-- **Does a later missing call replace a known one?** Here it does, since that's the only way for a
-  correction to withdraw a wrong call. So a failed retest also makes the call unknown.
-- **Is `m=A or not m=A` true of a sample whose call at `m` is missing?** Here it's unknown, as in
-  SQL, because missing calls "stay unknown". But `m=A or n=B` finds a sample that's known to have
-  `n=B`, whatever happened at `m`.
 - **Should one bad copy of the header be reported?** Here it isn't, since a power cut can leave
   that. But rule 7 then can't hold if the disk loses a commit's write of one copy and also loses or
   damages the other. That file looks just like one whose commit never finished, so a deleted
@@ -20,14 +12,13 @@
 - **Should a batch that repeats its header row be refused?** Here that row is a result, for an
   accession called `accession`. So if two files are joined with `cat`, and the second has its
   columns in another order, its results are saved under the wrong names.
-- **Must a marker with many thousands of variants be fast?** Here it needn't be. Each variant has
-  its own bitmap, so time and memory grow with accessions times variants, as README.md says.
 
 ## Rules that must always hold
 1. A search for samples that lack a variant finds only those known to have a different one. A
    missing call stays unknown, however deeply the negations are nested.
 2. A search finds every accession whose known calls satisfy it.
-3. A deleted accession never turns up.
+3. A deleted accession never turns up. Deletion is permanent, and a result for a deleted accession
+   refuses its batch.
 4. A correction replaces the earlier call, and changes no other call.
 5. Whenever the process is killed, even during recovery, each batch is whole or absent.
 6. A batch that was reported as saved is still there.
@@ -35,6 +26,10 @@
 
 ## Other rules that a user would notice
 - An accession that was never tested at a marker is unknown there, like one whose call is missing.
+- A later missing call replaces a known one, so a failed retest makes the call unknown.
+- `m=A or not m=A` is unknown for a missing call. But `m=A or n=B` finds a sample that's known to
+  have `n=B`, whatever happened at `m`.
+- A marker with many thousands of variants needn't be fast.
 - Names are case-sensitive. Spaces around them are dropped, in a batch, a query or a deletion, even
   inside quotes. In a batch, a control character or a blank accession or marker is refused. A
   query's keywords and a batch's headings may be in any case.

@@ -79,6 +79,23 @@ test "a request that's refused changes nothing" with scenarios {
   })
 }
 
+test "two lab files that were joined are refused at the second header" with scenarios {
+  with_store(() => {
+    before = read_file_bytes("db")
+    write_file(
+      "joined.csv",
+      "accession,marker,call\nPI1,m1,A\nPI2,m1,T\nmarker,accession,call\nm1,PI1,T\nm1,PI3,T\n",
+    )
+    problem = "this is a second header row, so two files may have been joined"
+    expect run_command("load db joined.csv") == failed(1, "line 4: {problem}")
+
+    input = "accession,marker,call,plate\r\nPI1,m1,A,7\r\n"
+      + "\u{feff}Call,plate, MARKER ,Accession\r\nT,8,m1,PI2\r\n"
+    expect run_command("load db -", input) == failed(1, "line 3: {problem}")
+    expect read_file_bytes("db") == before
+  })
+}
+
 test "a file that isn't a store is left alone" with scenarios {
   with_store(() => {
     expect run_command("load first.csv second.csv") == failed(3, "the file isn't a seedbits store")

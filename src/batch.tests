@@ -48,3 +48,70 @@ test "a mistake is reported with its line" {
   expect read_back("{header}p,m,A\u{1b}") == "2: the call has a control character"
   expect read_back("{header}p,m,\"A") == "2: a quote isn't closed"
 }
+
+test "a row with only one or two of the headings is a result" {
+  expect read_back("{header}accession,marker,A\ncall,call,Call")
+    == "accession/marker/A call/call/Call"
+  expect read_back("{header}accessions,marker,call") == "accessions/marker/call"
+
+  // A byte order mark is only disregarded at the start of the row.
+  expect read_back("{header}marker,\u{feff}accession,call") == "marker/\u{feff}accession/call"
+}
+
+table Word  | text: Str {
+  accession | "accession"
+  marker    | "marker"
+  call      | "call"
+  other     | "calls"
+}
+
+table Space | text: Str {
+  nothing   | ""
+  plain     | " "
+  tab       | "\t"
+  no_break  | "\u{a0}"
+  wide      | "\u{3000}"
+}
+
+// Each bit of `capitals` is for one letter.
+data Cell { word: Word, capitals: u16, before: Space, after: Space, is_quoted: Bool }
+
+fn Cell.name(self) -> Text {
+  var name = ""
+  for at, letter in @word.text.bytes {
+    name.push_char(Char(if (@capitals >> at & 1) == 1 { letter.upper_ascii() } else { letter }))
+  }
+
+  name
+}
+
+fn Cell.written(self) -> Text {
+  text = "{@before.text}{@name()}{@after.text}"
+  if @is_quoted { "\"{text}\"" } else { text }
+}
+
+test "a later row is refused just when it has all three headings, however they're written" (
+  cells: [Cell; 5],
+) {
+  // The first result takes two lines, so the drawn row is on line 4.
+  first_file = "note,accession,plate,marker,call\n\"two\nlines\",p,7,m,A\n"
+
+  // A quote after a byte order mark isn't CSV, so that row is refused whatever it has.
+  mark = if cells[0].is_quoted { "" } else { each("", "\u{feff}") }
+  found = read_back("{first_file}{mark}{cells.map(cell => cell.written()).join(",")}\n")
+  if [Word.accession, :marker, :call].all(word => cells.any(cell => cell.word == word)) {
+    expect found == "4: this is a second header row, so two files may have been joined"
+  } else {
+    expect found == "p/m/A {cells[1].name()}/{cells[3].name()}/{cells[4].name()}"
+  }
+}
+
+test "any two files that were joined are refused at the second's header" {
+  headers = [
+    header,
+    "call,accession,marker\r\n",
+    "\u{feff}Marker,Call,Accession,Plate\n",
+    "\u{feff}\"accession\",\"marker\",\"call\"\n",
+  ]
+  expect read_back("{each(headers)}{each(headers)}").starts_with("2: ")
+}

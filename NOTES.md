@@ -9,9 +9,6 @@
 - **Should a batch's last line have to end with a line break?** Here it needn't, as in any CSV. But
   if the program that pipes in a batch dies, what arrived is saved, and a last call of `A/T` can be
   cut to `A`. Asking for the line break would catch most such cuts, and refuse some whole files.
-- **Should a batch that repeats its header row be refused?** Here that row is a result, for an
-  accession called `accession`. So if two files are joined with `cat`, and the second has its
-  columns in another order, its results are saved under the wrong names.
 
 ## Rules that must always hold
 1. A search for samples that lack a variant finds only those known to have a different one. A
@@ -23,6 +20,7 @@
 5. Whenever the process is killed, even during recovery, each batch is whole or absent.
 6. A batch that was reported as saved is still there.
 7. A damaged file is reported, and never gives a wrong answer.
+8. A refused batch changes no call, and adds no accession or marker.
 
 ## Other rules that a user would notice
 - An accession that was never tested at a marker is unknown there, like one whose call is missing.
@@ -35,6 +33,9 @@
   query's keywords and a batch's headings may be in any case.
 - A call is one opaque name, so `A/T` differs from `A`, and from `T/A`.
 - A batch's columns may be in any order, and others are ignored. One bad line refuses the batch.
+- A second header row is any later row with `accession`, `marker` and `call` all among its cells,
+  even ignored ones, in any order and case. Spaces around a cell, and a byte order mark at the start
+  of the row, are disregarded. A row with only one or two of those words is a result.
 - Within a batch, the last result for an accession and a marker counts.
 - A query is refused if it names a marker that no batch had, or compares with `?` or `NA`. A variant
   that no stored call has gets a warning, and the search goes ahead.

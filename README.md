@@ -25,7 +25,8 @@ ok: 2 accessions, 1 deleted, 2 markers
 
 **A batch** is CSV with the columns `accession`, `marker` and `call`. A later result replaces an
 earlier one, which is how to correct it. A blank, `?` or `NA` is a missing call. If your lab writes
-something else, pass it as in `--missing=./.`, or it will be taken for a variant.
+something else, pass it as in `--missing=./.`, or it will be taken for a variant. A batch with a
+second header row is refused, so load each lab file by itself, and don't join them.
 
 **A query** combines `marker=variant` and `marker!=variant` with `not`, `and` and `or`, which bind
 in that order, and with parentheses to any depth. Put a name in double quotes if it has a space or

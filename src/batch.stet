@@ -6,6 +6,8 @@ import unicode
 // Calls that always mean that the test came back missing.
 pub const missing_calls: List<Text> = ["", "?", "NA"]
 
+const byte_order_mark = "\u{feff}"
+
 // The spaces around a name aren't part of it, whether it's in a batch, a query or a deletion.
 pub fn name_in(text: Str) -> Str { unicode.trim(text) }
 
@@ -114,18 +116,31 @@ fn read_heading(cells: [Text], line: Int) -> Heading {
   }
 }
 
+fn is_title(cell: Str, name: Str) -> Bool { unicode.trim(cell).equals_no_case_ascii(name) }
+
 fn find_column(cells: [Text], name: Str, line: Int) -> Size {
-  titles = cells.map(cell => unicode.trim(cell).lower_ascii())
-  at = titles.find_where(title => title == name)
+  at = cells.find_where(cell => is_title(cell, name))
     else fail BadLine { line, problem: "the header has no column called {name}" }
-  if titles[at + 1..].any(title => title == name) {
+  if cells[at + 1..].any(cell => is_title(cell, name)) {
     fail BadLine { line, problem: "the header has two columns called {name}" }
   }
 
   at
 }
 
+// A file that was joined on to another brings its header, and perhaps its byte order mark.
+fn is_header(cells: [Text]) -> Bool {
+  first = cells[0].trim_prefix(byte_order_mark)
+  ["accession", "marker", "call"].all(
+    name => is_title(first, name) or cells[1..].any(cell => is_title(cell, name))
+  )
+}
+
 fn Batch.add_row(edit self, cells: [Text], heading: Heading, missing: [Text], line: Int) {
+  if is_header(cells) {
+    fail BadLine { line, problem: "this is a second header row, so two files may have been joined" }
+  }
+
   if cells.size != heading.size {
     fail BadLine { line, problem: "expected {heading.size} cells, but there are {cells.size}" }
   }

@@ -96,6 +96,19 @@ test "two lab files that were joined are refused at the second header" with scen
   })
 }
 
+fn cut_off(line: Int) -> CommandResult {
+  failed(1, "line {line}: there's no line break at its end, so the batch may have been cut off")
+}
+
+test "a piped batch that's cut off in its last call is refused" with scenarios {
+  with_store(() => {
+    before = read_file_bytes("db")
+    input = "accession,marker,call\nPI1,m1,A/T\nPI2,m1,A"
+    expect run_command("load db -", input) == cut_off(3)
+    expect read_file_bytes("db") == before
+  })
+}
+
 test "a file that isn't a store is left alone" with scenarios {
   with_store(() => {
     expect run_command("load first.csv second.csv") == failed(3, "the file isn't a seedbits store")

@@ -109,6 +109,49 @@ test "a piped batch that's cut off in its last call is refused" with scenarios {
   })
 }
 
+// Each row has a call of A/T, and a note that may take two lines.
+const whole_batch = "\u{feff}note,accession,marker,call\r\n"
+  + "é,p,k,A/T\n\n\"two\nlines\",q,k,\"A/T\"\r\n,r,k,A/T\r\n"
+
+test "wherever a piped batch is cut, only whole results are saved" with scenarios {
+  with_store(() => {
+    before = read_file_bytes("db")
+    input = whole_batch.bytes[..each(1..=whole_batch.size)]
+    outcome = run_command("load db -", input)
+    breaks = input.count(byte => byte == '\n')
+    if not input.ends_with("\n") {
+      expect outcome == cut_off(breaks + 1)
+    } else if input.ends_with("two\n") {
+      expect outcome == failed(1, "line 4: a quote isn't closed")
+    } else {
+      expect outcome.exit_code == 0
+      if breaks > 1 { expect run_command("search db k!=A/T") == printed("") }
+    }
+
+    if outcome.exit_code != 0 { expect read_file_bytes("db") == before }
+  })
+}
+
+test "an empty pipe has no header, and a bad line is reported ahead of a later cut" with scenarios {
+  with_store(() => {
+    expect run_command("load db -") == failed(1, "line 1: there's no header row")
+    expect run_command("load db -", input: "accession,marker,call\np,m\nq,m,A")
+      == failed(1, "line 2: expected 3 cells, but there are 2")
+  })
+}
+
+test "a batch that's given by its name needs no last line break" with scenarios {
+  with_store(() => {
+    rows = "PI3,m1,T,\naccession,m1,G,call\nPI2,m1,C,marker\nPI1,m1,A/T,"
+    mark = each("", "\u{feff}", "\u{feff}\u{feff}")
+    write_file("sheet.csv", "{mark}accession,marker,call,note\n{rows}")
+    expect run_command("load db sheet.csv") == printed("saved: 4 results for 4 accessions\n")
+    expect run_command("load db -", input: "{mark}accession,marker,call\r\nPI2,m1,NA\r\n")
+      == printed("saved: 1 result for 1 accession\n")
+    expect run_command("search db 'm1=T or not m1=T'") == printed("PI3\naccession\nPI1\n")
+  })
+}
+
 test "a file that isn't a store is left alone" with scenarios {
   with_store(() => {
     expect run_command("load first.csv second.csv") == failed(3, "the file isn't a seedbits store")

@@ -6,9 +6,6 @@
   damages the other. That file looks just like one whose commit never finished, so a deleted
   accession can turn up again while `check` says ok. The other choice is for `check` to warn of a
   bad copy, which it would also do after a harmless power cut.
-- **Should a batch's last line have to end with a line break?** Here it needn't, as in any CSV. But
-  if the program that pipes in a batch dies, what arrived is saved, and a last call of `A/T` can be
-  cut to `A`. Asking for the line break would catch most such cuts, and refuse some whole files.
 
 ## Rules that must always hold
 1. A search for samples that lack a variant finds only those known to have a different one. A
@@ -36,6 +33,8 @@
 - A second header row is any later row with `accession`, `marker` and `call` all among its cells,
   even ignored ones, in any order and case. Spaces around a cell, and a byte order mark at the start
   of the row, are disregarded. A row with only one or two of those words is a result.
+- A batch's first bad line is the one that's reported. A last line that lacks its line break, in a
+  batch given as `-`, is reported as cut off whatever else is wrong with it. A CR alone isn't one.
 - Within a batch, the last result for an accession and a marker counts.
 - A query is refused if it names a marker that no batch had, or compares with `?` or `NA`. A variant
   that no stored call has gets a warning, and the search goes ahead.

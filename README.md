@@ -28,6 +28,10 @@ earlier one, which is how to correct it. A blank, `?` or `NA` is a missing call.
 something else, pass it as in `--missing=./.`, or it will be taken for a variant. A batch with a
 second header row is refused, so load each lab file by itself, and don't join them.
 
+A batch given as `-` is refused unless its last line ends with a line break, since its sender may
+have died partway. A batch given by its name needs none, as some spreadsheets write none. So a cut
+at the end of a line, or anywhere in a named batch, can't be seen, and what's there is saved.
+
 **A query** combines `marker=variant` and `marker!=variant` with `not`, `and` and `or`, which bind
 in that order, and with parentheses to any depth. Put a name in double quotes if it has a space or
 one of `()=!"`, or is `not`, and double any quote inside it. A search lists the accessions for which

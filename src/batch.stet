@@ -6,7 +6,7 @@ import unicode
 // Calls that always mean that the test came back missing.
 pub const missing_calls: List<Text> = ["", "?", "NA"]
 
-const byte_order_mark = "\u{feff}"
+pub const byte_order_mark = "\u{feff}"
 
 // The spaces around a name aren't part of it, whether it's in a batch, a query or a deletion.
 pub fn name_in(text: Str) -> Str { unicode.trim(text) }

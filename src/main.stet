@@ -2,8 +2,9 @@
 import cli
 import io
 import scan
+import streams
 import system
-import ./batch { Batch }
+import ./batch { Batch, byte_order_mark }
 import ./contents
 import ./layout { PageNumber, page_size }
 import ./pager
@@ -36,8 +37,22 @@ const refused: u8 = 1
 const file_trouble: u8 = 3
 
 fn read_batch(file: cli.FileOrDash, options: Load) -> Batch {
+  // A pipe looks finished even if its sender died. But some spreadsheets write no last line break.
+  needs_last_break = file.path() is none
+  var input = io.reader_or_stdin(file.path()), lines = streams.LineReader.new(system.no_limit)
   var reader = batch.Reader(options.missing)
-  io.reader_or_stdin(file.path()).each_line(line => reader.add_line(line))
+  while lines.next(() => input.next()) catch streams.LineTooLong(_) { panic("there's no limit") } {
+    if needs_last_break and not lines.line_with_ending().ends_with("\n") {
+      problem = "there's no line break at its end, so the batch may have been cut off"
+      fail batch.BadLine { line: lines.number, problem }
+    }
+
+    line = lines.line()
+    reader.add_line(
+      if lines.number == 1 { line.strip_prefix(byte_order_mark) else line } else { line }
+    )
+  }
+
   reader.finish()
 }
 

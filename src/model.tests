@@ -74,7 +74,7 @@ fn written(expression: Expression, binding: Int = 0) -> Text {
 }
 
 fn load(rows: [Text]) -> Int {
-  run_command("load db -", input: "accession,marker,call\n{rows.join("\n")}").exit_code
+  run_command("load db -", input: "accession,marker,call\n{rows.join("\n")}\n").exit_code
 }
 
 fn run_step(step: Step) -> Int {

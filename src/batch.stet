@@ -130,6 +130,9 @@ fn find_column(cells: [Text], name: Str, line: Int) -> Size {
 
 // A file that was joined on to another brings its header, and perhaps its byte order mark.
 fn is_header(cells: [Text]) -> Bool {
+  // Most calls are shorter than any heading, so this quickly settles nearly every row.
+  if cells.count(cell => cell.size >= "call".size) < 3 { return false }
+
   first = cells[0].trim_prefix(byte_order_mark)
   ["accession", "marker", "call"].all(
     name => is_title(first, name) or cells[1..].any(cell => is_title(cell, name))

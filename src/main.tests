@@ -206,6 +206,31 @@ test "a deletion stays if the disk loses its write of one copy of the header" wi
   })
 }
 
+const header_warning =
+  "seedbits: warning: one copy of the header is damaged, so the last change may be absent\n"
+
+fn warned(usual: CommandResult) -> CommandResult {
+  CommandResult { ..usual, stderr: header_warning + usual.stderr }
+}
+
+test "a deleted accession doesn't turn up again without a warning" with scenarios {
+  with_store(() => {
+    before = read_file_bytes("db") else panic("there's a store")
+    expect run_command("delete db q") == printed("saved: 1 accession deleted\n")
+    var file = read_file_bytes("db") else panic("there's a store")
+    for at in 4096..2 * 4096 { file[at] = before[at] }
+    file[40] ^= 1
+    write_file("db", file)
+
+    expect run_command("search db m=T") == warned(printed("q\n"))
+    expect run_command("check db") == warned(printed("ok: 3 accessions, 0 deleted, 2 markers\n"))
+
+    // The curator repeats the last change.
+    expect run_command("delete db q") == warned(printed("saved: 1 accession deleted\n"))
+    expect run_command("search db m=T") == printed("")
+  })
+}
+
 test "a reader that goes away ends the tool with 141" with scenarios {
   with_store(() => {
     process = start_command(each("search db m=A", "check db", "load db second.csv", "delete db p"))

@@ -87,6 +87,14 @@ fn run(command: Command) {
     io.File.lock returned _ and io.File.lock(shared: true) never called
   }
 
+  // A store with a damaged copy of its header isn't read further, changed or reported on until the
+  // curator has been warned.
+  claim before pager.Pager.read(_, _) { pager.is_header_whole_or_reported() }
+  claim before io.File.write_at(_, _, _) { pager.is_header_whole_or_reported() }
+  claim before io.File.resize(_, _) { pager.is_header_whole_or_reported() }
+  claim before print(_) { pager.is_header_whole_or_reported() }
+  claim never uses Stdout except [print]
+
   // There's no other way to change a file, or to get around the pager's order of writes and syncs.
   claim never uses io.File.resize except [pager.create, pager.Pager.begin]
   claim never uses io.File.write_at except [

@@ -231,6 +231,77 @@ test "a deleted accession doesn't turn up again without a warning" with scenario
   })
 }
 
+// A load or a deletion mends the header before it looks at the names, so it may then be refused.
+table Use         | arguments: Str       | exit_code: Int | mends: Bool {
+  search          | "search db m=A"      | 0              | false
+  mistyped_search | "search db m!=a"     | 0              | false
+  refused_search  | "search db x=A"      | 1              | false
+  check           | "check db"           | 0              | false
+  load            | "load db second.csv" | 0              | true
+  refused_load    | "load db first.csv"  | 1              | true
+  delete          | "delete db p"        | 0              | true
+  refused_delete  | "delete db x"        | 1              | true
+}
+
+test "each command warns once of either damaged copy of the header, until it's mended"
+    with scenarios {
+  with_store(() => {
+    expect run_command("delete db q").exit_code == 0
+    whole = read_file_bytes("db") else panic("there's a store")
+    command = each(Use.all)
+    usual = run_command(command.arguments)
+    expect usual.exit_code == command.exit_code and not usual.stderr.contains("header")
+
+    // These are in the signature, the size, the link, the checksum, the generation and the padding.
+    start = each(0, 4096)
+    for offset in [0, 16, 24, 36, 40, 4095] {
+      var file = copy whole
+      file[start + offset] ^= 1
+      write_file("db", file)
+      expect run_command(command.arguments) == warned(usual)
+      expect (read_file_bytes("db") != file) == command.mends
+      expect run_command("check db").stderr == if command.mends { "" } else { header_warning }
+    }
+  })
+}
+
+test "no command warns of a copy of the header that's whole but older" with scenarios {
+  with_store(() => {
+    before = read_file_bytes("db") else panic("there's a store")
+    expect run_command("delete db q").exit_code == 0
+    var file = read_file_bytes("db") else panic("there's a store")
+    command = each(Use.all)
+    usual = run_command(command.arguments)
+
+    start = each(0, 4096)
+    for at in start..start + 4096 { file[at] = before[at] }
+    write_file("db", file)
+    expect run_command(command.arguments) == usual
+  })
+}
+
+test "the warning is given even if the whole copy leads to a damaged page" with scenarios {
+  with_store(() => {
+    var file = read_file_bytes("db") else panic("there's a store")
+    for at in [each(0, 4096), 8 * 4096] { file[at] ^= 1 }
+    write_file("db", file)
+    expect run_command(each(Use.all).arguments)
+      == warned(failed(3, "the store is damaged: page 8 is missing or fails its checksum"))
+  })
+}
+
+test "a copy of the header that's cut short or missing is damaged too" with scenarios {
+  with_store(() => {
+    expect run_command("init new") == CommandResult {}
+    file = read_file_bytes("new") else panic("there's a store")
+    write_file("new", file[..each(4096, 2 * 4096 - 1)])
+    expect run_command("check new") == warned(printed("ok: 0 accessions, 0 deleted, 0 markers\n"))
+    expect run_command("load new first.csv")
+      == warned(printed("saved: 6 results for 3 accessions\n"))
+    expect run_command("search new m=A") == printed("p\n")
+  })
+}
+
 test "a reader that goes away ends the tool with 141" with scenarios {
   with_store(() => {
     process = start_command(each("search db m=A", "check db", "load db second.csv", "delete db p"))

@@ -46,6 +46,22 @@ pub fn create(path: Path) {
   io.save_new(path, header + header)
 }
 
+// The damaged copy may have been the newer one, and the file can't show whether it was.
+const header_warning =
+  "seedbits: warning: one copy of the header is damaged, so the last change may be absent\n"
+
+// Both copies of the header have been read and were whole, or else the warning has been written.
+pub spec fn is_header_whole_or_reported() -> Bool {
+  (was_copy_whole(0) and was_copy_whole(page_size))
+    or any Stderr.write(line) returned :done { line == header_warning.bytes }
+}
+
+spec fn was_copy_whole(start: Int) -> Bool {
+  any io.File.read_exact(_, at, _) returned got {
+    at == start and got is some(page) and Header.decode(page) is not none
+  }
+}
+
 // Waits for any writer to finish. Reading needs no recovery, and writes nothing.
 pub fn open(path: Path) -> Pager {
   file = io.open(path)

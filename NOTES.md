@@ -1,11 +1,9 @@
 # Notes
 
 ## Open questions
-- **Should one bad copy of the header be reported?** Here it isn't, since a power cut can leave
-  that. But rule 7 then can't hold if the disk loses a commit's write of one copy and also loses or
-  damages the other. That file looks just like one whose commit never finished, so a deleted
-  accession can turn up again while `check` says ok. The other choice is for `check` to warn of a
-  bad copy, which it would also do after a harmless power cut.
+- **Should a command carry on if it can't write the warning about the header?** Here it doesn't,
+  because of rule 9. If standard error is closed or full, it exits with 3 and leaves the store as it
+  is. Carrying on would keep such a job running, but a load would then mend the copy unseen.
 
 ## Rules that must always hold
 1. A search for samples that lack a variant finds only those known to have a different one. A
@@ -16,8 +14,12 @@
 4. A correction replaces the earlier call, and changes no other call.
 5. Whenever the process is killed, even during recovery, each batch is whole or absent.
 6. A batch that was reported as saved is still there.
-7. A damaged file is reported, and never gives a wrong answer.
+7. A damaged file is reported, and never gives a wrong answer. There are two exceptions. With one
+   damaged copy of the header, a command warns and carries on, though the last change may be absent.
+   And a commit that's lost from both copies can't be seen.
 8. A refused batch changes no call, and adds no accession or marker.
+9. No command uses a store with a damaged copy of its header without saying so. No load or deletion
+   mends that copy before it has given the warning, even one that's then refused.
 
 ## Other rules that a user would notice
 - An accession that was never tested at a marker is unknown there, like one whose call is missing.
@@ -46,6 +48,8 @@
   alone.
 - The space that an unfinished batch took is given back by the next load or deletion.
 - If one copy of the header is damaged or out of date, the next load or deletion mends it.
+- A batch with a bad line, or a query that can't be parsed, is refused before the store is opened.
+  So it gets no warning about the header, and mends nothing.
 - A store from before headers had a generation still opens, and gets one at its next commit. Until
   then its first whole copy counts. After that, the earlier program calls its header damaged.
 - `check` doesn't look for two accessions with one name. Only an early version could make those,

@@ -43,6 +43,16 @@ the output's reader goes away, as after `| head`, 102 if memory runs out, and 10
 or a deletion that doesn't print `saved` is whole or absent, and is safe to run again. If it's only
 that line that can't be written, the message says that the change was saved.
 
+**If one copy of the store's header is damaged,** `search`, `check`, `load` and `delete` print this
+on standard error, and carry on from the other copy:
+
+    seedbits: warning: one copy of the header is damaged, so the last change may be absent
+
+A power cut can also cause the warning. Either way, the file can't show whether a change was lost,
+so repeat the last load or deletion. Any load or deletion can mend the copy, even one that's then
+refused, and the warnings stop there, but that doesn't bring a lost change back. A command that
+can't write the warning exits with 3, and leaves the store alone.
+
 ## How it's stored
 A store is one file of 4,096-byte pages, each of which has a checksum. Pages 0 and 1 are copies of
 the header, which leads to a catalog of every bitmap's pages. A batch writes the pages that it
@@ -92,9 +102,16 @@ The proofs about stored data suppose that the disk gives back what was written.
 - A command commits at most once, and only reports `saved` after its commit has synced both copies.
 - A command takes a lock before it reads a page, and an exclusive one before it changes a page.
 
+**A damaged header**
+- Unless both copies of the header were whole, a command has written the warning before it reads any
+  other page, changes the file or prints an answer.
+
 ## What's only tested
-- Parsing batches and queries, dropping the spaces around names, printing, and the counts that
-  commands report. The whole command is compared with a slow model.
+- Parsing batches and queries, refusing joined and cut-off batches, dropping the spaces around
+  names, printing, and the counts that commands report. The whole command is compared with a slow
+  model.
+- That the warning about the header comes just once, changes no output or exit code, and isn't given
+  for a copy that's been mended or is only older.
 - The few lines in src/store.stet that pass a change from one proved step to the next, and keeping
   the catalog's bytes in a chain of pages.
 - That the rules for committing add up to crash safety. Simulations give the whole command a kill, a

@@ -13,6 +13,15 @@ fn harsh_disk() -> FakeDisk {
 
 with Fs, Disk, FileInfo, FileControl = harsh_disk()
 
+// A power cut can tear a copy of the header, and the store then only opens if it can warn of that.
+type WorkingStderr {}
+
+WorkingStderr is Stderr {
+  fn write(self, _bytes: [u8]) -> Stderr.write { :done }
+}
+
+with Stderr = WorkingStderr {}
+
 // A version is one page that's full of its number, and a root that links to that page.
 fn link_in(root: [u8]) -> PageRef? {
   if root.is_empty() { none } else { layout.ChainPage.decode(root).next }

@@ -1,5 +1,8 @@
 import ./batch { Batch }
 
+pub const header_warning =
+  "seedbits: warning: one copy of the header is damaged, so the last change may be absent\n"
+
 pub fn parse_batch(text: Str, also_missing: [Text] = []) -> Batch {
   var reader = batch.Reader(also_missing)
   for line in text.lines() { reader.add_line(line) }

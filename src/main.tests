@@ -3,6 +3,7 @@ import server/scenarios {
   CommandResult, check_all_or_nothing, check_concurrent, read_file_bytes, run_command,
   start_command, write_file,
 }
+import ./helpers { header_warning }
 
 const first_batch = "accession,marker,call\np,m,A\nq,m,T\nr,m,\np,n,G\nq,n,?\nr,n,C\n"
 
@@ -205,9 +206,6 @@ test "a deletion stays if the disk loses its write of one copy of the header" wi
     expect run_command("search db m=T") == printed("p\n")
   })
 }
-
-const header_warning =
-  "seedbits: warning: one copy of the header is damaged, so the last change may be absent\n"
 
 fn warned(usual: CommandResult) -> CommandResult {
   CommandResult { ..usual, stderr: header_warning + usual.stderr }

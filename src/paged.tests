@@ -4,7 +4,8 @@ import server/scenarios {
   CommandResult, check_all_or_nothing, main_host, read_file_bytes, run_command, write_file,
 }
 import ./contents
-import ./layout { page_size }
+import ./helpers { header_warning }
+import ./layout { Header, page_size }
 import ./main
 import ./pager
 
@@ -44,7 +45,7 @@ const reads: List<Text> = ["check db", "search db m=A", "search db m=T", "search
 
 fn answers() -> List<CommandResult> { reads.map(command => run_command(command)) }
 
-fn expected_answers(is_loaded: Bool, is_deleted: Bool) -> List<CommandResult> {
+fn expected_answers(is_loaded: Bool, is_deleted: Bool, stderr: Str = "") -> List<CommandResult> {
   (b, y, deleted) = if is_deleted { ("", "", 2) } else { ("b\n", "y\n", 0) }
   accessions = bits_in_page + (if is_loaded { 5 } else { 4 }) - deleted
   summary = "ok: {accessions.with_commas()} accessions, {deleted} deleted, 3 markers\n"
@@ -54,7 +55,7 @@ fn expected_answers(is_loaded: Bool, is_deleted: Bool) -> List<CommandResult> {
     [summary, "a\n{y}", "{b}z\n", "a\n{b}{y}z\n"]
   }
 
-  outputs.map(stdout => CommandResult { stdout })
+  outputs.map(stdout => CommandResult { stdout, stderr })
 }
 
 test "the store has several pages of everything, and gives the expected answers" with scenarios {
@@ -163,10 +164,13 @@ fn run_with_fault(command: Str, fault: Fault, position: Int) -> Bool {
 }
 
 fn expect_whole_or_absent(must_be_loaded: Bool, must_be_deleted: Bool) {
+  file = store_file()
+  is_torn = [0, page_size].any(start => Header.decode(file[start..start + page_size]) is none)
+  stderr = if is_torn { header_warning } else { "" }
   found = answers()
   expect [true, must_be_loaded].any(
     is_loaded => [true, must_be_deleted].any(
-      is_deleted => found == expected_answers(is_loaded, is_deleted)
+      is_deleted => found == expected_answers(is_loaded, is_deleted, stderr)
     )
   )
 }

@@ -3,7 +3,8 @@
 // A transaction never writes to a page that the saved state uses. It writes its pages to free ones,
 // syncs them, and only then points the header at them. The header's two copies are written and
 // synced one at a time, so a crash can tear at most one of them. The newest whole copy counts, so
-// it also does no harm if the disk loses one of those writes.
+// it also does no harm if the disk loses one of those writes. Opening a store with just one whole
+// copy writes a warning to standard error.
 import bitset { BitSet }
 import io
 import ./layout { ChainPage, Generation, Header, PageNumber, PageRef, page_size }
@@ -115,11 +116,21 @@ fn read_saved_state(take file: io.File) -> Pager {
     fail if first_page.starts_with(layout.signature) { Damage.header } else { Damage.not_a_store }
   }
 
+  if first is none or second is none { warn_of_damaged_copy() }
+
   spare_copy: HeaderCopy = if second == header { :first } else { :second }
   page_count = file.size() / page_size
   var pager = Pager { file, page_count, header, spare_copy, is_spare_current: first == second }
   pager.read_root()
   pager
+}
+
+// Unlike `io.print_error`, this fails if the warning is lost, since mending the copy would then
+// leave no sign of it.
+fn warn_of_damaged_copy() {
+  if Stderr.write(header_warning) is :failed(reason) {
+    fail io.Error { path: "standard error", reason }
+  }
 }
 
 // Two copies of one generation can differ in a store from before there were generations, where the

@@ -66,5 +66,22 @@ expect_exit 3 sh -c '"$0" delete db u >&- 2>&-' "$PROGRAM"
 expect_exit 0 "$PROGRAM" check db
 expect_text out 'ok: 3 accessions, 3 deleted, 3 markers'
 
+# A store with a damaged copy of its header is neither used nor mended unless the warning gets out.
+errors_to_full_disk() { "$PROGRAM" "$@" 2> /dev/full; }
+errors_closed() { "$PROGRAM" "$@" 2>&-; }
+printf 'accession,marker,call\nv,k,A\n' > last.csv
+printf X | dd of=db conv=notrunc 2> /dev/null
+cp db damaged
+for command in 'search db m=A' 'check db' 'load db last.csv' 'delete db p'; do
+  for way in errors_to_full_disk errors_closed; do
+    expect_exit 3 $way $command
+    diff /dev/null out
+    cmp db damaged
+  done
+done
+expect_exit 0 "$PROGRAM" load db last.csv
+expect_text err 'seedbits: warning: one copy of the header is damaged'
+expect_exit 0 errors_to_full_disk check db
+
 expect_exit 0 "$PROGRAM" --help
 expect_text out usage

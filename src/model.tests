@@ -15,7 +15,13 @@ type Expression =
   | either(Expression, Expression)
 
 data Line { accession: Accession, marker: Marker, call: Variant? }
-type Step = load(List<Line>) | delete(Accession)
+
+type Step = load(List<Line>) | delete(Accession) | load_flawed(List<Line>, Flaw)
+
+table Flaw      | ending: Str {
+  second_header | "\nmarker,accession,call\nm,p,a\n"
+  no_last_break | ""
+}
 
 type Model { loaded: List<Accession> = [], deleted: List<Accession> = [], history: List<Line> = [] }
 
@@ -54,6 +60,7 @@ fn Model.apply(edit self, step: Step) -> Bool {
       if not @loaded.has(accession) { return false }
       @deleted.push(accession)
     }
+    :load_flawed(_, _) => return false
   }
 
   true
@@ -73,14 +80,17 @@ fn written(expression: Expression, binding: Int = 0) -> Text {
   if own < binding { "({text})" } else { text }
 }
 
-fn load(rows: [Text]) -> Int {
-  run_command("load db -", input: "accession,marker,call\n{rows.join("\n")}\n").exit_code
+fn Line.text(self) -> Text { "{@accession.name},{@marker.name},{@call?.name else ""}" }
+
+fn load(rows: [Text], ending: Str = "\n") -> Int {
+  lines = rows.map(row => "\n{row}").join("")
+  run_command("load db -", input: "accession,marker,call{lines}{ending}").exit_code
 }
 
 fn run_step(step: Step) -> Int {
   match step {
-    :load(lines) =>
-      load(lines.map(line => "{line.accession.name},{line.marker.name},{line.call?.name else ""}"))
+    :load(lines) => load(lines.map(line => line.text()))
+    :load_flawed(lines, flaw) => load(lines.map(line => line.text()), flaw.ending)
     :delete(accession) => run_command("delete db {accession.name}").exit_code
   }
 }

@@ -110,8 +110,8 @@ The proofs about stored data suppose that the disk gives back what was written.
 - Parsing batches and queries, refusing joined and cut-off batches, dropping the spaces around
   names, printing, and the counts that commands report. The whole command is compared with a slow
   model.
-- That the warning about the header comes just once, changes no output or exit code, and isn't given
-  for a copy that's been mended or is only older.
+- That a damaged copy of the header doesn't pass for a whole one. Also that its warning comes just
+  once, changes no output or exit code, and isn't given for a copy that's mended or only older.
 - The few lines in src/store.stet that pass a change from one proved step to the next, and keeping
   the catalog's bytes in a chain of pages.
 - That the rules for committing add up to crash safety. Simulations give the whole command a kill, a

@@ -1,9 +1,10 @@
 # Notes
 
 ## Open questions
-- **Should a command carry on if it can't write the warning about the header?** Here it doesn't,
-  because of rule 9. If standard error is closed or full, it exits with 3 and leaves the store as it
-  is. Carrying on would keep such a job running, but a load would then mend the copy unseen.
+- **Should a list from `preview --list` load even if one of its rows looks like a header?** Here it
+  doesn't. If the accession called `accession` has the call `marker`, and that becomes `call`, its
+  row has all three headings, so the list is refused as two joined files. Emptying that row's
+  `becomes` cell mends it. Sparing such a row would weaken the check for joined files.
 
 ## Rules that must always hold
 1. A search for samples that lack a variant finds only those known to have a different one. A
@@ -19,11 +20,17 @@
    And a commit that's lost from both copies can't be seen.
 8. A refused batch changes no call, and adds no accession or marker.
 9. No command uses a store with a damaged copy of its header without saying so. No load or deletion
-   mends that copy before it has given the warning, even one that's then refused.
+   mends that copy before it has given the warning, even one that's then refused. A command that
+   can't write the warning exits with 3, and leaves the store as it is.
+10. A preview reports exactly what a load of that batch, with those options, would do to that store.
+    It refuses just the batches that the load would, with the same message and exit code.
+11. A preview never changes a byte of the store.
+12. With `--keep-known`, no known call becomes unknown.
 
 ## Other rules that a user would notice
 - An accession that was never tested at a marker is unknown there, like one whose call is missing.
-- A later missing call replaces a known one, so a failed retest makes the call unknown.
+- Without `--keep-known`, a later missing call replaces a known one, so a failed retest makes the
+  call unknown.
 - `m=A or not m=A` is unknown for a missing call. But `m=A or n=B` finds a sample that's known to
   have `n=B`, whatever happened at `m`.
 - A marker with many thousands of variants needn't be fast.
@@ -37,15 +44,27 @@
   of the row, are disregarded. A row with only one or two of those words is a result.
 - A batch's first bad line is the one that's reported. A last line that lacks its line break, in a
   batch given as `-`, is reported as cut off whatever else is wrong with it. A CR alone isn't one.
-- Within a batch, the last result for an accession and a marker counts.
+- Within a batch, the last result for an accession and a marker counts. With `--keep-known` it's the
+  last known one, and if there's none, the stored call stays. A missing result still adds its
+  accession and marker, counts in the `saved` line, and is refused for a deleted accession.
+- A batch that's refused for deleted accessions gets one message for each, in the order that it
+  first names them.
+- A preview counts each pair of accession and marker once, by the result that counts. A variant is
+  new at a marker if only deleted accessions have it there, or none, and one would after the load.
+- A preview lists new variants in byte order. Its `differs` lines have the most changed calls first,
+  and ties in a search's order.
+- `preview --list` orders its rows as a search would, and then by marker in byte order. It quotes
+  just the cells that have a comma or a quote, and ends its lines with LF.
+- A preview reports the damage that the load would meet, so not a bad page at another marker, unless
+  the file has been cut short of it.
 - A query is refused if it names a marker that no batch had, or compares with `?` or `NA`. A variant
   that no stored call has gets a warning, and the search goes ahead.
 - A search lists accessions in the order that they were first loaded. Finding none exits with 0.
 - Deleting a name that was never loaded refuses the whole command. Deleting one twice is harmless.
 - A deleted accession's name and calls are hidden, but stay in the file.
 - Only `init` makes a store, and it refuses a path that's taken.
-- Searches and checks share the store and never write to it. A load or a deletion waits to have it
-  alone.
+- Searches, previews and checks share the store and never write to it. A load or a deletion waits to
+  have it alone.
 - The space that an unfinished batch took is given back by the next load or deletion.
 - If one copy of the header is damaged or out of date, the next load or deletion mends it.
 - A batch with a bad line, or a query that can't be parsed, is refused before the store is opened.

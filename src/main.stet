@@ -172,8 +172,13 @@ fn main() -> u8 {
     return match failure {
       batch.BadLine(bad) => report_error(refused, "line {bad.line}: {bad.problem}")
       scan.ParseError(bad) => report_error(refused, "query, column {bad.column}: {bad.message}")
-      roster.Refusal(:deleted(name)) =>
-        report_error(refused, "the batch has a result for {name}, which was deleted")
+      roster.Refusal(:deleted(names)) => {
+        for name in names {
+          _ = report_error(refused, "the batch has a result for {name}, which was deleted")
+        }
+
+        refused
+      }
       roster.Refusal(:unknown(name)) => report_error(refused, "there's no accession called {name}")
       contents.UnknownMarker(marker) =>
         report_error(refused, "there's no marker called {marker.name}")

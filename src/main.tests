@@ -80,6 +80,18 @@ test "a request that's refused changes nothing" with scenarios {
   })
 }
 
+test "each deleted accession is reported once, in the order that the batch first names them"
+    with scenarios {
+  with_store(() => {
+    expect run_command("load db second.csv").exit_code == 0
+    expect run_command("delete db p r s").exit_code == 0
+    input = "accession,marker,call\nr,m,A\nq,m,T\nr,n,G\np,m,NA\nr,k,A\n"
+    stderr = "seedbits: the batch has a result for r, which was deleted\n"
+      + "seedbits: the batch has a result for p, which was deleted\n"
+    expect run_command("load db -", input) == CommandResult { exit_code: 1, stderr }
+  })
+}
+
 test "two lab files that were joined are refused at the second header" with scenarios {
   with_store(() => {
     before = read_file_bytes("db")

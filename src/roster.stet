@@ -14,7 +14,7 @@ pub spec fn Roster.has_distinct_names(self) -> Bool {
   every later in 0..@size, earlier in 0..later { @named()[earlier] != @named()[later] }
 }
 
-pub type Refusal = deleted(Text) | unknown(Text)
+pub type Refusal = deleted(List<Text>) | unknown(Text)
 
 pub fn Roster.new(take names: Text = "", take live: Bitmap = Bitmap {}) -> Roster {
   require names.is_empty() or names.ends_with("\n")
@@ -99,11 +99,21 @@ fn Roster.look_up(self, wanted: Names) -> List<Size?> {
     }
 
     position = wanted.find(name) else continue
-    if not @live.has(accession) { fail Refusal.deleted(name) }
+    if not @live.has(accession) { fail Refusal.deleted(@deleted_among(wanted)) }
     existing[position] = accession
   }
 
   existing
+}
+
+// Returns the names that were deleted, in the order that `wanted` has them.
+fn Roster.deleted_among(self, wanted: Names) -> List<Text> {
+  var deleted = Set<Text>()
+  for accession, name in @list() {
+    if not @live.has(accession) { _ = deleted.add(name) }
+  }
+
+  wanted.list.filter(name => deleted.has(name))
 }
 
 fn Roster.append(edit self, name: Str) -> Size {

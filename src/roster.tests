@@ -17,7 +17,7 @@ test "a deleted accession's name and number are never used again" {
   _ = roster.enroll(named(["p", "q"]))
   expect roster.delete(["q", "q"]) == 1
   expect roster.delete(["q"]) == 0
-  expect roster.enroll(named(["r", "q"])) fails Refusal.deleted("q")
+  expect roster.enroll(named(["r", "q"])) fails Refusal.deleted(["q"])
   expect roster.enroll(named(["r"])) == [2]
   expect roster.names_of(roster.live) == "p\nr\n"
 }
@@ -27,4 +27,9 @@ test "nothing is deleted if one name is unknown" {
   _ = roster.enroll(named(["p"]))
   expect roster.delete(["p", "typo"]) fails Refusal.unknown("typo")
   expect roster.names_of(roster.live) == "p\n"
+}
+
+test "a deleted name that an early version stored twice is refused once" {
+  var roster = Roster("p\nq\np\n")
+  expect roster.enroll(named(["q", "p"])) fails Refusal.deleted(["q", "p"])
 }

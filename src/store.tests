@@ -31,7 +31,7 @@ test "a deleted accession stays deleted, and a batch that names it is refused wh
   pager.create("store")
   load_rows("p,m,A\nq,m,T")
   expect delete("store", ["q"]) == 1
-  expect load_rows("p,m,T\nq,m,T") fails roster.Refusal.deleted("q")
+  expect load_rows("p,m,T\nq,m,T") fails roster.Refusal.deleted(["q"])
   expect found("m=A") == "p"
   expect found("m!=A") == ""
 }
@@ -79,7 +79,7 @@ test "a first name that starts with a byte order mark is a name like any other" 
   expect find("store", query.parse("m=C")).names == "\u{feff}p\n"
 
   expect delete("store", ["\u{feff}p"]) == 1
-  expect load_rows("\u{feff}p,m,T") fails roster.Refusal.deleted("\u{feff}p")
+  expect load_rows("\u{feff}p,m,T") fails roster.Refusal.deleted(["\u{feff}p"])
   expect found("m!=A") == "p"
 }
 

@@ -33,9 +33,16 @@ pub data Result { accession: u32, call: u32? }
 pub data Results { variants: Names = Names {}, rows: List<Result> = [] }
 
 // Whether an accession has the variant once these results are loaded, given whether it `had` it.
-// Its last result decides. `number` is the batch's for it, or none if the batch doesn't name it.
-pub spec fn Results.leave_with(self, number: Int?, variant: Text, had: Bool) -> Bool {
-  @first_leave_with(@rows.size, number, variant, had)
+// Its last result decides, or with `keep_known` its last known one. `number` is the batch's for it,
+// or none if the batch doesn't name it.
+pub spec fn Results.leave_with(
+  self,
+  number: Int?,
+  variant: Text,
+  had: Bool,
+  keep_known: Bool,
+) -> Bool {
+  @first_leave_with(@rows.size, number, variant, had, keep_known)
 }
 
 // The same, for just the first `count` rows.
@@ -45,20 +52,28 @@ pub spec fn Results.first_leave_with(
   number: Int?,
   variant: Text,
   had: Bool,
+  keep_known: Bool,
 ) -> Bool {
   decreases count
   claim if number is none { result == had }
 
   row = @rows.get(count - 1) else return had
-  if number != Int(row.accession) { return @first_leave_with(count - 1, number, variant, had) }
+  if number != Int(row.accession) or (keep_known and row.call is none) {
+    return @first_leave_with(count - 1, number, variant, had, keep_known)
+  }
+
   row.call is some(call) and @variants.list.get(call) == variant
 }
 
-pub data Batch { accessions: Names = Names {}, markers: Map<Text, Results> = Map() }
+pub data Batch {
+  accessions: Names = Names {},
+  markers: Map<Text, Results> = Map(),
+  keep_known: Bool = false,  // A missing result replaces no call.
+}
 
 pub spec fn Batch.leaves_with(self, number: Int?, marker: Text, variant: Text, had: Bool) -> Bool {
   results = @markers.get(marker) else return had
-  results.leave_with(number, variant, had)
+  results.leave_with(number, variant, had, @keep_known)
 }
 
 pub fn Batch.result_count(self) -> Int {
@@ -80,10 +95,11 @@ pub unique type Reader {
 }
 
 // `also_missing` is what else this lab writes for a missing call.
-pub fn Reader.new(also_missing: [Text] = []) -> Reader {
+pub fn Reader.new(also_missing: [Text] = [], keep_known: Bool = false) -> Reader {
   var rows = csv.line_reader(',')
   rows.max_row_bytes = system.no_limit
-  Reader { rows, missing: missing_calls + also_missing.map(call => Text(name_in(call))) }
+  missing = missing_calls + also_missing.map(call => Text(name_in(call)))
+  Reader { rows, missing, batch: Batch { keep_known } }
 }
 
 pub fn Reader.add_line(edit self, line: [u8]) { @handle(@rows.add_line(line)) }

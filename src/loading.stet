@@ -11,7 +11,7 @@ pub fn add_batch(
   edit roster: Roster,
   edit transaction: Transaction,
 ) {
-  // Every stored call is the batch's last for that name and marker, or else is as it was.
+  // Every stored call is the result that counts for that name and marker, or else is as it was.
   claim every pages: Pages {
     if succeeds and file_has(pages) and (old roster).has_distinct_names() {
       every accession, name in roster.named(), marker: Text, variant: Text {
@@ -86,7 +86,7 @@ fn add_calls(batch: Batch, numbers: [Size], edit catalog: Catalog, edit transact
     }
 
     edit stored = catalog.markers.get_or_insert(marker, Map())
-    stored = updated_column(stored, results, numbers, edit transaction)
+    stored = updated_column(stored, results, numbers, batch.keep_known, edit transaction)
   }
 }
 
@@ -94,6 +94,7 @@ fn updated_column(
   stored: StoredColumn,
   results: Results,
   numbers: [Size],
+  keep_known: Bool,
   edit transaction: Transaction,
 ) -> StoredColumn {
   proved require are_distinct(numbers)
@@ -101,20 +102,21 @@ fn updated_column(
     if succeeds and file_has(pages) {
       had = has_stored_call(stored, pages, accession, variant)
       has_stored_call(result, pages, accession, variant)
-        == results.leave_with(numbers.find(accession), variant, had)
+        == results.leave_with(numbers.find(accession), variant, had, keep_known)
     }
   }
 
   var column = contents.read_column(transaction.saved, stored)
-  record_results(edit column, results, numbers)
+  record_results(edit column, results, numbers, keep_known)
   contents.write_column(column, stored, edit transaction)
 }
 
-fn record_results(edit column: Column, results: Results, numbers: [Size]) {
+fn record_results(edit column: Column, results: Results, numbers: [Size], keep_known: Bool) {
   proved require are_distinct(numbers)
   claim every accession: Size, variant: Text {
+    had = (old column).has(accession, variant)
     column.has(accession, variant)
-      == results.leave_with(numbers.find(accession), variant, (old column).has(accession, variant))
+      == results.leave_with(numbers.find(accession), variant, had, keep_known)
   }
 
   for done, row in results.rows {
@@ -124,9 +126,11 @@ fn record_results(edit column: Column, results: Results, numbers: [Size]) {
         numbers.find(accession),
         variant,
         (old column).has(accession, variant),
+        keep_known,
       )
     }
 
+    if keep_known and row.call is none { continue }
     call: Str? = if row.call is some(variant) { results.variants.list[variant] } else { none }
     column.record(numbers[row.accession], call)
   }

@@ -22,6 +22,7 @@ type Command =
 
 data Load {
   missing: List<Text>,  // a call that means missing, besides a blank, ? and NA
+  keep_known: Bool,     // don't let a missing result replace a known call
 }
 
 type Accessions = List<Text> where it.size > 0
@@ -40,7 +41,7 @@ fn read_batch(file: cli.FileOrDash, options: Load) -> Batch {
   // A pipe looks finished even if its sender died. But some spreadsheets write no last line break.
   needs_last_break = file.path() is none
   var input = io.reader_or_stdin(file.path()), lines = streams.LineReader.new(system.no_limit)
-  var reader = batch.Reader(options.missing)
+  var reader = batch.Reader(options.missing, options.keep_known)
   while lines.next(() => input.next()) catch streams.LineTooLong(_) { panic("there's no limit") } {
     if needs_last_break and not lines.line_with_ending().ends_with("\n") {
       problem = "there's no line break at its end, so the batch may have been cut off"

@@ -48,6 +48,29 @@ test "a batch can come from standard input, with the lab's own word for missing"
   })
 }
 
+test "with --keep-known, the last known result counts, or else the stored call stays"
+    with scenarios {
+  with_store(() => {
+    input = "accession,marker,call\np,m,\np,n,--\nq,m,G\nq,m,C\nq,m,NA\nr,m,?\nr,m,C\n"
+    expect run_command("load db - --keep-known --missing=--", input)
+      == printed("saved: 7 results for 3 accessions\n")
+    expect run_command("search db 'm=A and n=G'") == printed("p\n")
+    expect run_command("search db m=C") == printed("q\nr\n")
+  })
+}
+
+test "with --keep-known, a missing result still adds its names, or is refused" with scenarios {
+  with_store(() => {
+    input = "accession,marker,call\ns,k,\n"
+    expect run_command("load db - --keep-known", input)
+      == printed("saved: 1 result for 1 accession\n")
+    expect run_command("check db") == printed("ok: 4 accessions, 0 deleted, 3 markers\n")
+    expect run_command("delete db s").exit_code == 0
+    expect run_command("load db - --keep-known", input)
+      == failed(1, "the batch has a result for s, which was deleted")
+  })
+}
+
 test "a variant that no call has gets a warning, as it may be mistyped" with scenarios {
   with_store(() => {
     stderr = "seedbits: warning: no call at m is a\n"

@@ -16,7 +16,7 @@ type Expression =
 
 data Line { accession: Accession, marker: Marker, call: Variant? }
 
-type Step = load(List<Line>) | delete(Accession) | load_flawed(List<Line>, Flaw)
+type Step = load(List<Line>, keep_known: Bool) | delete(Accession) | load_flawed(List<Line>, Flaw)
 
 table Flaw      | ending: Str {
   second_header | "\nmarker,accession,call\nm,p,a\n"
@@ -51,10 +51,10 @@ fn Model.search(self, expression: Expression) -> Text {
 // Returns false if the step is refused.
 fn Model.apply(edit self, step: Step) -> Bool {
   match step {
-    :load(lines) => {
+    :load(lines, keep_known) => {
       if lines.any(line => @deleted.has(line.accession)) { return false }
       for line in lines { _ = @loaded.push_unique(line.accession) }
-      @history.extend(lines)
+      @history.extend(lines.filter(line => line.call is not none or not keep_known))
     }
     :delete(accession) => {
       if not @loaded.has(accession) { return false }
@@ -82,14 +82,15 @@ fn written(expression: Expression, binding: Int = 0) -> Text {
 
 fn Line.text(self) -> Text { "{@accession.name},{@marker.name},{@call?.name else ""}" }
 
-fn load(rows: [Text], ending: Str = "\n") -> Int {
+fn load(rows: [Text], ending: Str = "\n", keep_known: Bool = false) -> Int {
   lines = rows.map(row => "\n{row}").join("")
-  run_command("load db -", input: "accession,marker,call{lines}{ending}").exit_code
+  option = if keep_known { "--keep-known" } else { "" }
+  run_command("load db - {option}", input: "accession,marker,call{lines}{ending}").exit_code
 }
 
 fn run_step(step: Step) -> Int {
   match step {
-    :load(lines) => load(lines.map(line => line.text()))
+    :load(lines, keep_known) => load(lines.map(line => line.text()), keep_known: keep_known)
     :load_flawed(lines, flaw) => load(lines.map(line => line.text()), flaw.ending)
     :delete(accession) => run_command("delete db {accession.name}").exit_code
   }

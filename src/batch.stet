@@ -65,6 +65,20 @@ pub spec fn Results.first_leave_with(
   row.call is some(call) and @variants.list.get(call) == variant
 }
 
+// Returns the variant that a row's call stands for.
+pub fn Results.variant(self, call: u32?) -> Str? { @variants.list[try call] }
+
+// Returns the call that counts, for each accession that has a result.
+pub fn Results.that_count(self, keep_known: Bool) -> Map<u32, u32?> {
+  var calls = Map<u32, u32?>()
+  for row in @rows {
+    if keep_known and row.call is none and calls.has(row.accession) { continue }
+    calls[row.accession] = row.call
+  }
+
+  calls
+}
+
 pub data Batch {
   accessions: Names = Names {},
   markers: Map<Text, Results> = Map(),

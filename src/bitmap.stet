@@ -57,6 +57,15 @@ pub fn Bitmap.is_empty(self) -> Bool {
   @words.all(word => word == 0)
 }
 
+// Whether any accession is in both.
+pub fn Bitmap.overlaps(self, other: Bitmap) -> Bool {
+  for index, word in @words {
+    if (word & other.word(index)) != 0 { return true }
+  }
+
+  false
+}
+
 // Accession n is bit `n % 8` of byte `n / 8`.
 pub spec fn bytes_have(bytes: [u8], accession: Size) -> Bool {
   accession / 8 < bytes.size and ((bytes[accession / 8] >> (accession % 8)) & 1) == 1

@@ -8,6 +8,15 @@ pub spec fn Column.has(self, accession: Size, variant: Text) -> Bool {
   @variants.get(variant) is some(carriers) and carriers.has(accession)
 }
 
+// Returns none if the accession's call is missing.
+pub fn Column.call_of(self, accession: Size) -> Str? {
+  for variant, carriers in @variants {
+    if carriers.has(accession) { return variant }
+  }
+
+  none
+}
+
 // Replaces the accession's call. A `call` of none is a missing one.
 pub fn Column.record(edit self, accession: Size, call: Str?) {
   // The accession has the variant that was called, and no other.

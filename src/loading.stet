@@ -131,7 +131,6 @@ fn record_results(edit column: Column, results: Results, numbers: [Size], keep_k
     }
 
     if keep_known and row.call is none { continue }
-    call: Str? = if row.call is some(variant) { results.variants.list[variant] } else { none }
-    column.record(numbers[row.accession], call)
+    column.record(numbers[row.accession], results.variant(row.call))
   }
 }

@@ -9,6 +9,7 @@ import ./contents
 import ./layout { PageNumber, page_size }
 import ./pager
 import ./query
+import ./report { accessions_text, markers_text }
 import ./roster
 import ./store
 
@@ -16,6 +17,7 @@ import ./store
 type Command =
   | init(store: cli.File)  // make an empty store
   | load(store: cli.File, batch: cli.FileOrDash, Load)  // save a CSV of accession,marker,call
+  | preview(store: cli.File, batch: cli.FileOrDash, Load)  // say what a load would do
   | delete(store: cli.File, accessions: Accessions)  // delete accessions for good
   | search(store: cli.File, query: Text)  // list matches, as for 'm1=A and not m2=T'
   | check(store: cli.File)  // look for damage, and say what the store holds
@@ -120,8 +122,11 @@ fn run(command: Command) {
     :load(file, input, options) => {
       results = read_batch(input, options)
       store.load(file.path(), results)
-      count = results.result_count().with_noun("result", "results")
-      report_saved("{count} for {accessions_text(results.accessions.list.size)}")
+      report_saved(report.batch_size(results))
+    }
+    :preview(file, input, options) => {
+      results = read_batch(input, options)
+      print(report.summary(results, store.preview(file.path(), results)))
     }
     :delete(file, names) => {
       count = store.delete(file.path(), names)
@@ -139,13 +144,11 @@ fn run(command: Command) {
     }
     :check(file) => {
       summary = store.check(file.path())
-      markers = summary.markers.with_noun("marker", "markers")
+      markers = markers_text(summary.markers)
       print("ok: {accessions_text(summary.accessions)}, {summary.deleted} deleted, {markers}\n")
     }
   }
 }
-
-fn accessions_text(count: Int) -> Text { count.with_noun("accession", "accessions") }
 
 // Unlike `Console.print`, this fails if the output is lost.
 fn print(text: Str) { io.with_stdout(add => add(text)) }

@@ -211,6 +211,7 @@ test "damage to any page is reported, and never changes an answer" with scenario
     damaged = failed(3, "the store is damaged: page {first_bad} is missing or fails its checksum")
     expect run_command("check db") == damaged
     expect run_command("search db 'm!=A or n!=G'") == damaged
+    expect run_command("preview db second.csv") == damaged
     expect run_command("load db second.csv") == damaged
   })
 }
@@ -265,15 +266,17 @@ test "a deleted accession doesn't turn up again without a warning" with scenario
 }
 
 // A load or a deletion mends the header before it looks at the names, so it may then be refused.
-table Use         | arguments: Str       | exit_code: Int | mends: Bool {
-  search          | "search db m=A"      | 0              | false
-  mistyped_search | "search db m!=a"     | 0              | false
-  refused_search  | "search db x=A"      | 1              | false
-  check           | "check db"           | 0              | false
-  load            | "load db second.csv" | 0              | true
-  refused_load    | "load db first.csv"  | 1              | true
-  delete          | "delete db p"        | 0              | true
-  refused_delete  | "delete db x"        | 1              | true
+table Use         | arguments: Str          | exit_code: Int | mends: Bool {
+  search          | "search db m=A"         | 0              | false
+  mistyped_search | "search db m!=a"        | 0              | false
+  refused_search  | "search db x=A"         | 1              | false
+  check           | "check db"              | 0              | false
+  preview         | "preview db second.csv" | 0              | false
+  refused_preview | "preview db first.csv"  | 1              | false
+  load            | "load db second.csv"    | 0              | true
+  refused_load    | "load db first.csv"     | 1              | true
+  delete          | "delete db p"           | 0              | true
+  refused_delete  | "delete db x"           | 1              | true
 }
 
 test "each command warns once of either damaged copy of the header, until it's mended"
@@ -375,6 +378,7 @@ table Concurrent | arguments: Str {
   load_first     | "load db first.csv"
   load_second    | "load db second.csv"
   delete         | "delete db p"
+  preview        | "preview db second.csv"
   search         | "search db 'm=A or n=C'"
 }
 
@@ -383,4 +387,12 @@ test "two commands at once act as if one ran after the other" (
   second: Concurrent,
 ) with scenarios {
   with_store(() => check_concurrent(first.arguments, second.arguments, reads: reads))
+}
+
+test "a preview sees all of a change that's made at the same time, or none of it" with scenarios {
+  with_store(() => {
+    (preview, change) = ("preview db second.csv", each("load db second.csv", "delete db p"))
+    (first, second) = each((preview, change), (change, preview))
+    check_concurrent(first, second, reads: reads)
+  })
 }

@@ -186,6 +186,13 @@ pub fn Pager.read(self, link: PageRef) -> List<u8> {
   page
 }
 
+// Fails if the file ends before one of these pages.
+pub fn Pager.check_has_pages(self, numbers: [PageNumber]) {
+  for number in numbers {
+    if number >= @page_count { fail Damage.page(number) }
+  }
+}
+
 // No write has failed, and each has been followed by a sync.
 spec fn is_all_synced() -> Bool {
   io.File.write_at never failed
@@ -235,13 +242,13 @@ pub fn Pager.begin(take self, reachable: [PageNumber]) -> Transaction {
       and (every number in reachable { number < size / page_size })
   }
 
+  @check_has_pages(@root_pages + reachable)
   var in_use = BitSet.new(), end: Size = layout.header_copies
   for done, number in @root_pages + reachable {
     invariant every listed in (@root_pages + reachable)[..done] {
       listed < end and in_use.has(listed)
     }
 
-    if number >= @page_count { fail Damage.page(number) }
     in_use.add(number)
     end = max(end, number + 1)
   }

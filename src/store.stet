@@ -4,6 +4,7 @@ import ./batch { Batch }
 import ./contents { Catalog }
 import ./loading
 import ./pager { Pages, Transaction, file_has }
+import ./previewing { Preview }
 import ./query { Query }
 import ./roster { Roster }
 import ./search { Columns }
@@ -29,6 +30,19 @@ pub fn load(path: Path, batch: Batch) {
   change(path, (edit catalog, edit roster, edit transaction) => {
     loading.add_batch(batch, edit catalog, edit roster, edit transaction)
   })
+}
+
+// Says what `load` would do, and refuses what it would.
+pub fn preview(path: Path, batch: Batch) -> Preview {
+  claim never uses files except [files.read, io.File.lock]
+
+  saved = pager.open(path)
+  catalog = contents.read_catalog(saved)
+  roster = contents.read_roster(saved, catalog)
+
+  // A load stops if the file was cut short, even at a marker that the batch doesn't have.
+  saved.check_has_pages(catalog.page_numbers())
+  previewing.preview_batch(batch, saved, catalog, roster)
 }
 
 // Deletes all of the accessions or none, and returns how many weren't deleted already.

@@ -1,0 +1,97 @@
+// Works out what loading a batch would do to a store.
+import ./batch { Batch, Results }
+import ./bitmap { Bitmap }
+import ./column { Column }
+import ./contents { Catalog }
+import ./pager { Pager }
+import ./roster { Roster }
+
+// What a load does to one accession's call at one marker.
+pub table Effect | label: Str {
+  added          | "added"
+  confirmed      | "confirmed"
+  changed        | "changed"
+  blanked        | "blanked"
+  kept           | "kept"
+  still_missing  | "still missing"
+}
+
+// `call` is the result that counts.
+fn effect_of(stored: Str?, call: Str?, keep_known: Bool) -> Effect {
+  known = stored else return if call is none { :still_missing } else { :added }
+  called = call else return if keep_known { :kept } else { :blanked }
+  if called == known { :confirmed } else { :changed }
+}
+
+// One of the batch's accessions.
+pub data Accession {
+  name: Text,
+  number: Size,  // the store's number for it, once it's loaded
+  changed: Int = 0,
+  confirmed: Int = 0,
+}
+
+pub data Preview {
+  accessions: List<Accession>,  // by the batch's numbers for them
+  new_accessions: Int,
+  new_markers: Int = 0,
+  calls: List<Int> = List.filled(Effect.all.size, 0),  // how many have each effect
+  new_variants: Map<Text, Int> = Map(),                // how many markers each is new at
+}
+
+// Only one marker's bitmaps are in memory at a time.
+pub fn preview_batch(batch: Batch, saved: Pager, catalog: Catalog, take roster: Roster) -> Preview {
+  size_before = roster.size
+  numbers = roster.enroll(batch.accessions)
+  var preview = Preview {
+    accessions: List.filled_by(numbers.size, at => Accession {
+      name: batch.accessions.list[at],
+      number: numbers[at],
+    }),
+    new_accessions: roster.size - size_before,
+  }
+
+  for marker, results in batch.markers {
+    var column = Column {}
+    if catalog.markers.get(marker) is some(stored) {
+      column = contents.read_column(saved, stored)
+    } else {
+      preview.new_markers += 1
+    }
+
+    calls = results.that_count(batch.keep_known)
+    for accession, call in calls {
+      stored = column.call_of(numbers[accession])
+      preview.add_call(accession, effect_of(stored, results.variant(call), batch.keep_known))
+    }
+
+    preview.add_new_variants(results, calls, column, roster.live)
+  }
+
+  preview
+}
+
+fn Preview.add_call(edit self, accession: u32, effect: Effect) {
+  @calls[Int(effect)] += 1
+  if effect is :changed { @accessions[accession].changed += 1 }
+  if effect is :confirmed { @accessions[accession].confirmed += 1 }
+}
+
+fn Preview.add_new_variants(
+  edit self,
+  results: Results,
+  calls: Map<u32, u32?>,
+  column: Column,
+  live: Bitmap,
+) {
+  // A variant may only be in results that later ones override.
+  var is_called = List.filled(results.variants.list.size, false)
+  for _, call in calls {
+    if call is some(number) { is_called[number] = true }
+  }
+
+  for number, variant in results.variants.list {
+    is_carried = column.variants.get(variant) is some(carriers) and carriers.overlaps(live)
+    if is_called[number] and not is_carried { @new_variants.increment(variant) }
+  }
+}

@@ -1,0 +1,114 @@
+// These tests run the real main on a simulated machine.
+import server/scenarios { CommandResult, read_file_bytes, run_command, write_file }
+import ./layout { page_size }
+import ./main
+
+const header = "accession,marker,call\n"
+
+const bank = header
+  + "PI2,m2,G\nPI2,m1,A\n\"PI1, red\",m1,A\n\"PI1, red\",m2,G\nPI3,m1,T\nPI3,m2,G\n"
+  + "PI4,m1,T\nPI4,m2,\nPI8,m2,G\nPI9,m1,C\n"
+
+const retest = header
+  + "PI3,m2,C\nPI3,m1,C\n\"PI1, red\",m1,T\n\"PI1, red\",m1,--\n\"PI1, red\",m2,NA\n"
+  + "PI2,m1,G\nPI2,m1,A\nPI2,m2,T\nPI4,m2,?\nPI4,m1,T\nPI5,m3,A\nPI6,m1,--\n"
+
+// Returns what a command prints, and expects it to succeed with no warning.
+fn output(arguments: Str, input: Str = "") -> Text {
+  outcome = run_command(arguments, input)
+  expect outcome.exit_code == 0 and outcome.stderr == ""
+  outcome.stdout
+}
+
+fn with_bank(scene: fn()) {
+  scenarios.run(main.main, autostart: false, files: [("retest.csv", retest.bytes)], () => {
+    expect output("init db") == ""
+    expect output("load db -", bank) == "saved: 10 results for 6 accessions\n"
+    expect output("delete db PI8 PI9") == "saved: 2 accessions deleted\n"
+    scene()
+  })
+}
+
+test "a preview says what a retest would do, and does none of it" with scenarios {
+  with_bank(() => {
+    before = read_file_bytes("db")
+    expect output("preview db retest.csv --missing=--") == """
+      would save: 12 results for 6 accessions
+      new: 2 accessions, 1 marker
+      calls: 1 added, 2 confirmed, 3 changed, 2 blanked, 0 kept, 2 still missing
+      new variant at 1 marker: A
+      new variant at 2 markers: C
+      new variant at 1 marker: T
+      differs at 2 of 2 markers: PI3
+      differs at 1 of 2 markers: PI2
+
+      """
+    expect read_file_bytes("db") == before
+  })
+}
+
+test "a retest that's been loaded has nothing left to change" with scenarios {
+  with_bank(() => {
+    expect output("load db retest.csv --missing=-- --keep-known")
+      == "saved: 12 results for 6 accessions\n"
+    expect output("preview db retest.csv --missing=-- --keep-known") == """
+      would save: 12 results for 6 accessions
+      new: 0 accessions, 0 markers
+      calls: 0 added, 7 confirmed, 0 changed, 0 blanked, 1 kept, 2 still missing
+
+      """
+  })
+}
+
+test "a lab's word for missing shows up as a new variant, if it isn't declared" with scenarios {
+  with_bank(() => {
+    expect output("preview db retest.csv").lines()[3] == "new variant at 1 marker: --"
+  })
+}
+
+test "a batch with no results still gets the first three lines" with scenarios {
+  with_bank(() => {
+    expect output("preview db -", header) == """
+      would save: 0 results for 0 accessions
+      new: 0 accessions, 0 markers
+      calls: 0 added, 0 confirmed, 0 changed, 0 blanked, 0 kept, 0 still missing
+
+      """
+  })
+}
+
+test "a preview names each deleted accession" with scenarios {
+  with_bank(() => {
+    input = "{header}PI9,m1,A\nPI2,m1,T\nPI9,m2,G\nPI8,m1,NA\n"
+    stderr = "seedbits: the batch has a result for PI9, which was deleted\n"
+      + "seedbits: the batch has a result for PI8, which was deleted\n"
+    expect run_command("preview db - --keep-known", input) == CommandResult { exit_code: 1, stderr }
+  })
+}
+
+test "a preview refuses a batch as the load does" with scenarios {
+  with_bank(() => {
+    input = each("", "PI2,m1,A\n", header + each("PI2,m1\n", "PI2,m1,A", header, "PI8,m1,\n"))
+    options = each("", "--keep-known")
+    refusal = run_command("preview db - {options}", input)
+    expect refusal.exit_code == 1 and refusal.stdout == ""
+    expect run_command("load db - {options}", input) == refusal
+  })
+}
+
+test "a store that was cut short stops a preview, even at a marker that isn't in the batch"
+    with scenarios {
+  with_bank(() => {
+    // The second load moves the catalog to a freed page, and the refused deletion drops the page
+    // that it left. So the file ends with one of m4's.
+    _ = output("load db -", "{header}PI2,m4,A\nPI3,m4,C\nPI4,m4,G\n")
+    _ = output("load db -", header)
+    expect run_command("delete db nobody").exit_code == 1
+    file = read_file_bytes("db") else panic("there's a store")
+    write_file("db", file[..file.size - page_size])
+
+    expect output("search db m1=T") == "PI3\nPI4\n"
+    outcome = run_command("preview db retest.csv")
+    expect outcome.exit_code == 3 and outcome == run_command("load db retest.csv")
+  })
+}

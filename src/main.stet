@@ -8,6 +8,7 @@ import ./batch { Batch, byte_order_mark }
 import ./contents
 import ./layout { PageNumber, page_size }
 import ./pager
+import ./previewing
 import ./query
 import ./report { accessions_text, markers_text }
 import ./roster
@@ -17,7 +18,7 @@ import ./store
 type Command =
   | init(store: cli.File)  // make an empty store
   | load(store: cli.File, batch: cli.FileOrDash, Load)  // save a CSV of accession,marker,call
-  | preview(store: cli.File, batch: cli.FileOrDash, Load)  // say what a load would do
+  | preview(store: cli.File, batch: cli.FileOrDash, Preview)  // say what a load would do
   | delete(store: cli.File, accessions: Accessions)  // delete accessions for good
   | search(store: cli.File, query: Text)  // list matches, as for 'm1=A and not m2=T'
   | check(store: cli.File)  // look for damage, and say what the store holds
@@ -27,10 +28,17 @@ data Load {
   keep_known: Bool,     // don't let a missing result replace a known call
 }
 
+data Preview {
+  missing: List<Text>,  // a call that means missing, besides a blank, ? and NA
+  keep_known: Bool,     // don't let a missing result replace a known call
+  list: Bool,           // print just the calls that would be changed or blanked, as CSV
+}
+
 type Accessions = List<Text> where it.size > 0
 
 Command is cli.Cli
 Load is cli.Cli { missing as "--missing CALL" }
+Preview is cli.Cli { missing as "--missing CALL" }
 
 // The request was wrong, and nothing changed.
 const refused: u8 = 1
@@ -96,7 +104,8 @@ fn run(command: Command) {
   claim before io.File.write_at(_, _, _) { pager.is_header_whole_or_reported() }
   claim before io.File.resize(_, _) { pager.is_header_whole_or_reported() }
   claim before print(_) { pager.is_header_whole_or_reported() }
-  claim never uses Stdout except [print]
+  claim before print_list(_) { pager.is_header_whole_or_reported() }
+  claim never uses Stdout except [print, print_list]
 
   // There's no other way to change a file, or to get around the pager's order of writes and syncs.
   claim never uses io.File.resize except [pager.create, pager.Pager.begin]
@@ -124,9 +133,10 @@ fn run(command: Command) {
       store.load(file.path(), results)
       report_saved(report.batch_size(results))
     }
-    :preview(file, input, options) => {
-      results = read_batch(input, options)
-      print(report.summary(results, store.preview(file.path(), results)))
+    :preview(file, input, Preview { missing, keep_known, list }) => {
+      results = read_batch(input, Load { missing, keep_known })
+      preview = store.preview(file.path(), results)
+      if list { print_list(preview) } else { print(report.summary(results, preview)) }
     }
     :delete(file, names) => {
       count = store.delete(file.path(), names)
@@ -152,6 +162,11 @@ fn run(command: Command) {
 
 // Unlike `Console.print`, this fails if the output is lost.
 fn print(text: Str) { io.with_stdout(add => add(text)) }
+
+// The list can be larger than its batch, so it's never held as one text.
+fn print_list(preview: previewing.Preview) {
+  io.with_stdout(add => report.write_list(preview, add))
+}
 
 // The change is durable, but the line that says so couldn't be printed.
 data Unreported { cause: io.Error }

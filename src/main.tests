@@ -266,17 +266,18 @@ test "a deleted accession doesn't turn up again without a warning" with scenario
 }
 
 // A load or a deletion mends the header before it looks at the names, so it may then be refused.
-table Use         | arguments: Str          | exit_code: Int | mends: Bool {
-  search          | "search db m=A"         | 0              | false
-  mistyped_search | "search db m!=a"        | 0              | false
-  refused_search  | "search db x=A"         | 1              | false
-  check           | "check db"              | 0              | false
-  preview         | "preview db second.csv" | 0              | false
-  refused_preview | "preview db first.csv"  | 1              | false
-  load            | "load db second.csv"    | 0              | true
-  refused_load    | "load db first.csv"     | 1              | true
-  delete          | "delete db p"           | 0              | true
-  refused_delete  | "delete db x"           | 1              | true
+table Use         | arguments: Str                 | exit_code: Int | mends: Bool {
+  search          | "search db m=A"                | 0              | false
+  mistyped_search | "search db m!=a"               | 0              | false
+  refused_search  | "search db x=A"                | 1              | false
+  check           | "check db"                     | 0              | false
+  preview         | "preview db second.csv"        | 0              | false
+  list            | "preview db second.csv --list" | 0              | false
+  refused_preview | "preview db first.csv"         | 1              | false
+  load            | "load db second.csv"           | 0              | true
+  refused_load    | "load db first.csv"            | 1              | true
+  delete          | "delete db p"                  | 0              | true
+  refused_delete  | "delete db x"                  | 1              | true
 }
 
 test "each command warns once of either damaged copy of the header, until it's mended"
@@ -340,7 +341,16 @@ test "a copy of the header that's cut short or missing is damaged too" with scen
 
 test "a reader that goes away ends the tool with 141" with scenarios {
   with_store(() => {
-    process = start_command(each("search db m=A", "check db", "load db second.csv", "delete db p"))
+    process = start_command(
+      each(
+        "search db m=A",
+        "check db",
+        "load db second.csv",
+        "delete db p",
+        "preview db second.csv",
+        "preview db second.csv --list",
+      )
+    )
     process.close_output()
     expect process.wait_for_exit(1m) == 141
   })

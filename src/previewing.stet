@@ -23,12 +23,16 @@ fn effect_of(stored: Str?, call: Str?, keep_known: Bool) -> Effect {
   if called == known { :confirmed } else { :changed }
 }
 
+// A known call that's changed, or blanked if it becomes none.
+pub data Replacement { marker: Text, call: Text, becomes: Text? }
+
 // One of the batch's accessions.
 pub data Accession {
   name: Text,
   number: Size,  // the store's number for it, once it's loaded
   changed: Int = 0,
   confirmed: Int = 0,
+  replacements: List<u32> = [],  // positions in the preview's, in byte order of their markers
 }
 
 pub data Preview {
@@ -36,7 +40,8 @@ pub data Preview {
   new_accessions: Int,
   new_markers: Int = 0,
   calls: List<Int> = List.filled(Effect.all.size, 0),  // how many have each effect
-  new_variants: Map<Text, Int> = Map(),                // how many markers each is new at
+  new_variants: Map<Text, Int> = Map(),  // how many markers each is new at
+  replacements: List<Replacement> = [],  // Each is kept once, however many accessions have it.
 }
 
 // Only one marker's bitmaps are in memory at a time.
@@ -51,7 +56,7 @@ pub fn preview_batch(batch: Batch, saved: Pager, catalog: Catalog, take roster: 
     new_accessions: roster.size - size_before,
   }
 
-  for marker, results in batch.markers {
+  for marker in batch.markers.keys().sorted() {
     var column = Column {}
     if catalog.markers.get(marker) is some(stored) {
       column = contents.read_column(saved, stored)
@@ -59,16 +64,32 @@ pub fn preview_batch(batch: Batch, saved: Pager, catalog: Catalog, take roster: 
       preview.new_markers += 1
     }
 
-    calls = results.that_count(batch.keep_known)
-    for accession, call in calls {
-      stored = column.call_of(numbers[accession])
-      preview.add_call(accession, effect_of(stored, results.variant(call), batch.keep_known))
-    }
-
-    preview.add_new_variants(results, calls, column, roster.live)
+    preview.add_marker(batch, marker, column, roster.live)
   }
 
   preview
+}
+
+fn Preview.add_marker(edit self, batch: Batch, marker: Text, column: Column, live: Bitmap) {
+  results = batch.markers[marker]
+  calls = results.that_count(batch.keep_known)
+  var positions = Map<(Text, u32?), u32>()
+  for accession, call in calls {
+    stored = column.call_of(@accessions[accession].number)
+    effect = effect_of(stored, results.variant(call), batch.keep_known)
+    @add_call(accession, effect)
+
+    if effect is :changed | :blanked and stored is some(known) {
+      position = positions.get_or_insert((known, call), u32(@replacements.size))
+      if position == @replacements.size {
+        @replacements.push(Replacement { marker, call: known, becomes: results.variant(call) })
+      }
+
+      @accessions[accession].replacements.push(position)
+    }
+  }
+
+  @add_new_variants(results, calls, column, live)
 }
 
 fn Preview.add_call(edit self, accession: u32, effect: Effect) {

@@ -90,7 +90,7 @@ test "a preview refuses a batch as the load does" with scenarios {
   with_bank(() => {
     input = each("", "PI2,m1,A\n", header + each("PI2,m1\n", "PI2,m1,A", header, "PI8,m1,\n"))
     options = each("", "--keep-known")
-    refusal = run_command("preview db - {options}", input)
+    refusal = run_command("preview db - {options} {each("", "--list")}", input)
     expect refusal.exit_code == 1 and refusal.stdout == ""
     expect run_command("load db - {options}", input) == refusal
   })
@@ -110,5 +110,56 @@ test "a store that was cut short stops a preview, even at a marker that isn't in
     expect output("search db m1=T") == "PI3\nPI4\n"
     outcome = run_command("preview db retest.csv")
     expect outcome.exit_code == 3 and outcome == run_command("load db retest.csv")
+  })
+}
+
+const list_header = "accession,marker,call,becomes\n"
+
+test "the list has each changed or blanked call, by accession and then marker" with scenarios {
+  with_bank(() => {
+    expect output("preview db retest.csv --missing=-- --list")
+      == list_header
+        + "PI2,m2,G,T\n\"PI1, red\",m1,A,\n\"PI1, red\",m2,G,\nPI3,m1,T,C\nPI3,m2,G,C\n"
+    expect output("preview db retest.csv --missing=-- --list --keep-known")
+      == "{list_header}PI2,m2,G,T\n\"PI1, red\",m1,A,T\nPI3,m1,T,C\nPI3,m2,G,C\n"
+    expect output("preview db - --list", "{header}PI2,m1,A\nPI7,m1,A\n") == list_header
+    expect run_command("load db retest.csv --list").exit_code == 2
+  })
+}
+
+test "loading the list puts those calls back, and what the batch added stays" with scenarios {
+  with_bank(() => {
+    list = output("preview db retest.csv --missing=-- --list")
+    _ = output("load db retest.csv --missing=--")
+    expect output("load db -", list) == "saved: 5 results for 3 accessions\n"
+    expect output("search db 'm1=A and m2=G'") == "PI2\nPI1, red\n"
+    expect output("search db 'm1=T and m2=G'") == "PI3\n"
+    expect output("search db m3=A") == "PI5\n"
+  })
+}
+
+test "the list quotes just the cells with a comma or a quote, and they load again" with scenarios {
+  with_bank(() => {
+    odd = each(`"a,b"`, `"a""b"`, `""""`, "\u{feff}a", "\"\u{feff},\"", "=1+1", "a b;c", "é", `\.`)
+    original = "{header}{odd},{odd},{odd}\n"
+    correction = "{header}{odd},{odd},Z\n"
+    _ = output("load db -", original)
+    list = output("preview db - --list", correction)
+    expect list == "{list_header}{odd},{odd},{odd},Z\n"
+
+    _ = output("load db -", correction)
+    expect output("preview db - --list", original) == "{list_header}{odd},{odd},Z,{odd}\n"
+    _ = output("load db -", list)
+    expect output("preview db - --list", original) == list_header
+  })
+}
+
+// This is the open question in NOTES.md.
+test "a row of the list that has all three headings is taken for a header" with scenarios {
+  with_bank(() => {
+    _ = output("load db -", "{header}accession,m1,marker\n")
+    list = output("preview db - --list", "{header}accession,m1,call\n")
+    expect list == "{list_header}accession,m1,marker,call\n"
+    expect run_command("load db -", list).stderr.contains("line 2: this is a second header row")
   })
 }

@@ -1,6 +1,6 @@
 // Compares the whole command with a slow model that's written from the spec, and uses none of the
 // engine's code.
-import server/scenarios { run_command }
+import server/scenarios { read_file_bytes, run_command }
 import ./main
 
 type Accession = p | q | r | s
@@ -23,7 +23,12 @@ table Flaw      | ending: Str {
   no_last_break | ""
 }
 
-type Model { loaded: List<Accession> = [], deleted: List<Accession> = [], history: List<Line> = [] }
+type Model {
+  loaded: List<Accession> = [],
+  deleted: List<Accession> = [],
+  markers: List<Marker> = [],
+  history: List<Line> = [],
+}
 
 // False is 0, unknown is 1 and true is 2.
 fn Model.value(self, accession: Accession, expression: Expression) -> Int {
@@ -53,7 +58,11 @@ fn Model.apply(edit self, step: Step) -> Bool {
   match step {
     :load(lines, keep_known) => {
       if lines.any(line => @deleted.has(line.accession)) { return false }
-      for line in lines { _ = @loaded.push_unique(line.accession) }
+      for line in lines {
+        _ = @loaded.push_unique(line.accession)
+        _ = @markers.push_unique(line.marker)
+      }
+
       @history.extend(lines.filter(line => line.call is not none or not keep_known))
     }
     :delete(accession) => {
@@ -110,6 +119,155 @@ test "every search agrees with the model" (steps: List<Step>, expression: Expres
         answer = run_command("search db '{written(asked)}'")
         expect answer.exit_code == 0 and answer.stdout == model.search(asked)
       }
+    }
+  })
+}
+
+fn Model.call(self, accession: Accession, marker: Marker) -> Variant? {
+  if @deleted.has(accession) { return none }
+  (try @history.last_where(line => line.accession == accession and line.marker == marker)).call
+}
+
+fn Model.has_variant(self, marker: Marker, variant: Variant) -> Bool {
+  @loaded.any(accession => @call(accession, marker) == variant)
+}
+
+// A pair that a batch has, with its call before and after the load.
+data Pair {
+  accession: Accession,
+  marker: Marker,
+  before: Variant?,
+  after: Variant?,
+  has_known_result: Bool,
+}
+
+fn Pair.effect(self) -> Str {
+  if @before is none {
+    return if @after is none { "still missing" } else { "added" }
+  }
+
+  if @after is none { return "blanked" }
+  if @after != @before { return "changed" }
+  if @has_known_result { "confirmed" } else { "kept" }
+}
+
+fn pairs_in(lines: [Line], before: Model, after: Model) -> List<Pair> {
+  var pairs = List<Pair>()
+  for accession in after.loaded {
+    for marker in Marker.all {
+      own = lines.filter(line => line.accession == accession and line.marker == marker)
+      if own.is_empty() { continue }
+      pairs.push(Pair {
+        accession,
+        marker,
+        before: before.call(accession, marker),
+        after: after.call(accession, marker),
+        has_known_result: own.any(line => line.call is not none),
+      })
+    }
+  }
+
+  pairs
+}
+
+fn counted(count: Int, noun: Str) -> Text {
+  if count == 1 { "1 {noun}" } else { "{count} {noun}s" }
+}
+
+// The model previews a batch by loading it, and comparing the two states.
+fn expected_summary(lines: [Line], before: Model, after: Model) -> Text {
+  pairs = pairs_in(lines, before, after)
+  named = Accession.all.count(accession => lines.any(line => line.accession == accession))
+  calls = ["added", "confirmed", "changed", "blanked", "kept", "still missing"].map(
+    effect => "{pairs.count(pair => pair.effect() == effect)} {effect}"
+  )
+  var text = "would save: {counted(lines.size, "result")} for {counted(named, "accession")}\n"
+    + "new: {counted(after.loaded.size - before.loaded.size, "accession")}, "
+    + "{counted(after.markers.size - before.markers.size, "marker")}\n"
+    + "calls: {calls.join(", ")}\n"
+
+  for variant in Variant.all {
+    count = Marker.all.count(
+      marker => after.has_variant(marker, variant) and not before.has_variant(marker, variant)
+    )
+    if count > 0 {
+      text.add("new variant at {counted(count, "marker")}: {variant.name}\n")
+    }
+  }
+
+  for changed in reverse 1..=Marker.all.size {
+    for accession in after.loaded {
+      own = pairs.filter(pair => pair.accession == accession)
+      if own.count(pair => pair.effect() == "changed") != changed { continue }
+      compared = changed + own.count(pair => pair.effect() == "confirmed")
+      text.add("differs at {changed} of {counted(compared, "marker")}: {accession.name}\n")
+    }
+  }
+
+  text
+}
+
+fn expected_list(lines: [Line], before: Model, after: Model) -> Text {
+  var text = "accession,marker,call,becomes\n"
+  for pair in pairs_in(lines, before, after) {
+    if pair.before is some(call) and pair.after != call {
+      text.add("{pair.accession.name},{pair.marker.name},{call.name},{pair.after?.name else ""}\n")
+    }
+  }
+
+  text
+}
+
+fn expect_calls_of(model: Model) {
+  for marker in model.markers {
+    for variant in Variant.all {
+      asked = Expression.has(marker, variant)
+      expect run_command("search db {written(asked)}").stdout == model.search(asked)
+    }
+  }
+}
+
+data Round { lines: List<Line>, keep_known: Bool }
+
+fn preview_and_load(edit model: Model, round: Round) {
+  Round { lines, keep_known } = round
+  input = "accession,marker,call\n{lines.map(line => "{line.text()}\n").join("")}"
+  arguments = if keep_known { "db - --keep-known" } else { "db -" }
+  file = read_file_bytes("db")
+  summary = run_command("preview {arguments}", input)
+  list = run_command("preview {arguments} --list", input)
+  expect read_file_bytes("db") == file
+
+  loaded = run_command("load {arguments}", input)
+  before = copy model
+  if model.apply(:load(lines, keep_known)) {
+    expect [summary, list, loaded].all(each => each.exit_code == 0 and each.stderr == "")
+    expect summary.stdout == expected_summary(lines, before, model)
+    expect list.stdout == expected_list(lines, before, model)
+  } else {
+    expect loaded.exit_code == 1 and loaded.stdout == "" and summary == loaded and list == loaded
+  }
+
+  expect_calls_of(model)
+}
+
+test "every preview agrees with the model, and with the load that follows it" (
+  earlier: [Round; 2],
+  deleted: Accession,
+  later: [Round; 2],
+) with scenarios {
+  scenarios.run(main.main, autostart: false, () => {
+    expect run_command("init db").exit_code == 0
+    expect load(List.filled_by(62, n => "filler{n},other,a")) == 0
+
+    var model = Model {}
+    for round in earlier { preview_and_load(edit model, round) }
+    expect run_step(:delete(deleted)) == if model.apply(:delete(deleted)) { 0 } else { 1 }
+    for round in later {
+      // Most batches are now refused, so each is also tried without the deleted accession.
+      mended = round.lines.filter(line => line.accession != deleted)
+      preview_and_load(edit model, Round { ..round, lines: mended })
+      preview_and_load(edit model, round)
     }
   })
 }

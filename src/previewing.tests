@@ -1,5 +1,6 @@
 // These tests run the real main on a simulated machine.
-import server/scenarios { CommandResult, read_file_bytes, run_command, write_file }
+import file_details
+import server/scenarios { CommandResult, main_host, read_file_bytes, run_command, write_file }
 import ./layout { page_size }
 import ./main
 
@@ -110,6 +111,15 @@ test "a store that was cut short stops a preview, even at a marker that isn't in
     expect output("search db m1=T") == "PI3\nPI4\n"
     outcome = run_command("preview db retest.csv")
     expect outcome.exit_code == 3 and outcome == run_command("load db retest.csv")
+  })
+}
+
+test "a preview works on a read-only store" with scenarios {
+  with_bank(() => {
+    usual = output("preview db retest.csv")
+    main_host().run_function(() => file_details.chmod("db", 0o444))
+    expect output("preview db retest.csv") == usual
+    expect run_command("load db retest.csv").exit_code == 3
   })
 }
 

@@ -55,7 +55,8 @@ expect_exit 3 to_full_disk delete db t
 expect_text err 'the change was saved'
 expect_exit 0 "$PROGRAM" search db k=A
 echo u | diff - out
-for command in 'search db k=A' 'check db'; do
+printf 'accession,marker,call\nu,k,T\n' > retest.csv
+for command in 'search db k=A' 'check db' 'preview db retest.csv' 'preview db retest.csv --list'; do
   expect_exit 3 to_full_disk $command
   expect_text err 'seedbits: "standard output": the disk is full'
 done
@@ -72,7 +73,7 @@ errors_closed() { "$PROGRAM" "$@" 2>&-; }
 printf 'accession,marker,call\nv,k,A\n' > last.csv
 printf X | dd of=db conv=notrunc 2> /dev/null
 cp db damaged
-for command in 'search db m=A' 'check db' 'load db last.csv' 'delete db p'; do
+for command in 'search db m=A' 'check db' 'preview db last.csv' 'load db last.csv' 'delete db p'; do
   for way in errors_to_full_disk errors_closed; do
     expect_exit 3 $way $command
     diff /dev/null out

@@ -30,7 +30,10 @@ pub fn Names.find(self, name: Str) -> u32? {
 pub data Result { accession: u32, call: u32? }
 
 // One marker's results, in the order of their lines.
-pub data Results { variants: Names = Names {}, rows: List<Result> = [] }
+pub type Results { pub readonly variants: Names = Names {}, pub readonly rows: List<Result> = [] }
+  claim every row in @rows {
+    if row.call is some(call) { call < @variants.list.size }
+  }
 
 // Whether an accession has the variant once these results are loaded, given whether it `had` it.
 // Its last result decides, or with `keep_known` its last known one. `number` is the batch's for it,
@@ -88,6 +91,24 @@ pub data Batch {
 pub spec fn Batch.leaves_with(self, number: Int?, marker: Text, variant: Text, had: Bool) -> Bool {
   results = @markers.get(marker) else return had
   results.leave_with(number, variant, had, @keep_known)
+}
+
+// With `keep_known`, a variant that an accession has after the first `count` rows, if it had
+// `before`.
+spec fn Results.variant_left(self, count: Int, number: Int?, before: Text) -> Text {
+  decreases count
+  claim every had: Bool {
+    if had or result != before { @first_leave_with(count, number, result, had, true) }
+  }
+
+  row = @rows.get(count - 1) else return before
+  if number == Int(row.accession) and row.call is some(call) { return @variants.list[call] }
+  @variant_left(count - 1, number, before)
+}
+
+pub spec fn Batch.variant_left(self, number: Int?, marker: Text, before: Text) -> Text {
+  results = @markers.get(marker) else return before
+  results.variant_left(results.rows.size, number, before)
 }
 
 pub fn Batch.result_count(self) -> Int {
@@ -185,13 +206,13 @@ fn Batch.add_row(edit self, cells: [Text], heading: Heading, missing: [Text], li
   edit results = @markers.get_or_insert_by(marker, () => Results {})
 
   variant = name_in(cells[heading.call])
-  call: u32? = if missing.any(spelling => spelling == variant) {
-    none
-  } else {
-    results.variants.number_for(variant, "call", line)
-  }
+  is_missing = missing.any(spelling => spelling == variant)
+  results.add(accession, if is_missing { none } else { variant }, line)
+}
 
-  results.rows.push(Result { accession, call })
+fn Results.add(edit self, accession: u32, variant: Str?, line: Int) {
+  call = variant.map(name => @variants.number_for(name, "call", line))
+  @rows.push(Result { accession, call })
 }
 
 fn Names.number_for(edit self, name: Str, column: Str, line: Int) -> u32 {

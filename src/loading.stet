@@ -25,6 +25,16 @@ pub fn add_batch(
     }
   }
 
+  // With `keep_known`, no known call becomes unknown.
+  claim every pages: Pages, accession: Size, marker: Text, variant: Text {
+    if succeeds
+        and file_has(pages)
+        and batch.keep_known
+        and (old catalog).has_call(pages, accession, marker, variant) {
+      any left: Text { catalog.has_call(pages, accession, marker, left) }
+    }
+  }
+
   // Each of the batch's accessions can then be found, and no other is deleted or comes back.
   claim if succeeds {
     every listed in batch.accessions.list {
@@ -54,6 +64,14 @@ pub fn add_batch(
   }
 
   add_calls(batch, numbers, edit catalog, edit transaction)
+  prove every pages: Pages, accession: Size, marker: Text, variant: Text {
+    if file_has(pages)
+        and batch.keep_known
+        and (old catalog).has_call(pages, accession, marker, variant) {
+      left = batch.variant_left(numbers.find(accession), marker, variant)
+      catalog.has_call(pages, accession, marker, left)
+    }
+  }
 }
 
 spec fn are_distinct(numbers: [Size]) -> Bool {

@@ -71,10 +71,35 @@ pub spec fn Results.first_leave_with(
 // Returns the variant that a row's call stands for.
 pub fn Results.variant(self, call: u32?) -> Str? { @variants.list[try call] }
 
+// Loading the first `count` rows has the same outcome as loading just these calls.
+pub spec fn Results.first_amount_to(
+  self,
+  count: Int,
+  calls: Map<u32, u32?>,
+  keep_known: Bool,
+) -> Bool {
+  every accession: u32, variant: Text, had: Bool {
+    @first_leave_with(count, Int(accession), variant, had, keep_known)
+      == match calls.get(accession) {
+        some(some(call)) => @variants.list.get(call) == variant
+        some(none) => keep_known and had
+        none => had
+      }
+  }
+}
+
 // Returns the call that counts, for each accession that has a result.
 pub fn Results.that_count(self, keep_known: Bool) -> Map<u32, u32?> {
+  claim every accession: u32 {
+    result.has(accession) == any row in @rows { row.accession == accession }
+  }
+
+  claim @first_amount_to(@rows.size, result, keep_known)
+
   var calls = Map<u32, u32?>()
-  for row in @rows {
+  for done, row in @rows {
+    invariant @first_amount_to(done, calls, keep_known)
+
     if keep_known and row.call is none and calls.has(row.accession) { continue }
     calls[row.accession] = row.call
   }

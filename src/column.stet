@@ -10,6 +10,12 @@ pub spec fn Column.has(self, accession: Size, variant: Text) -> Bool {
 
 // Returns none if the accession's call is missing.
 pub fn Column.call_of(self, accession: Size) -> Str? {
+  claim if result is some(call) {
+    @has(accession, call)
+  } else {
+    every variant: Text { not @has(accession, variant) }
+  }
+
   for variant, carriers in @variants {
     if carriers.has(accession) { return variant }
   }

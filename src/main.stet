@@ -76,6 +76,14 @@ fn run(command: Command) {
   // A batch is one commit, so it can't be saved in part.
   claim pager.Transaction.commit.calls.size <= 1
 
+  // A preview changes no file, and doesn't open one to write.
+  claim if command is :preview(_, _, _) {
+    pager.create never called
+      and io.open_to_write never called
+      and io.File.write_at never called
+      and io.File.resize never called
+  }
+
   // No commit gets around the claim that it has the accessions' names and deletions.
   claim never uses pager.Transaction.commit except [contents.commit]
 

@@ -3,7 +3,7 @@ import ./batch { Batch, Results }
 import ./bitmap { Bitmap }
 import ./column { Column }
 import ./contents { Catalog }
-import ./pager { Pager }
+import ./pager { Pager, Pages, file_has }
 import ./roster { Roster }
 
 // What a load does to one accession's call at one marker.
@@ -46,6 +46,15 @@ pub data Preview {
 
 // Only one marker's bitmaps are in memory at a time.
 pub fn preview_batch(batch: Batch, saved: Pager, catalog: Catalog, take roster: Roster) -> Preview {
+  // Each marker's results are compared with the calls that the file has for it.
+  claim before Preview.add_marker(_, _, marker, column, _) {
+    every pages: Pages, accession: Size, variant: Text {
+      if file_has(pages) {
+        column.has(accession, variant) == catalog.has_call(pages, accession, marker, variant)
+      }
+    }
+  }
+
   size_before = roster.size
   numbers = roster.enroll(batch.accessions)
   var preview = Preview {
@@ -70,7 +79,45 @@ pub fn preview_batch(batch: Batch, saved: Pager, catalog: Catalog, take roster: 
   preview
 }
 
+// Whether this is what loading the batch does to a call in `column`. `accession` is the batch's
+// number, and `number` is the store's.
+spec fn Effect.is_what_load_does(
+  self,
+  batch: Batch,
+  marker: Text,
+  column: Column,
+  accession: Int,
+  number: Size,
+) -> Bool {
+  was_known = any variant: Text { column.has(number, variant) }
+  is_known = any variant: Text {
+    batch.leaves_with(accession, marker, variant, column.has(number, variant))
+  }
+
+  is_called = any variant: Text { batch.leaves_with(accession, marker, variant, had: false) }
+  stays = any variant: Text {
+    column.has(number, variant) and batch.leaves_with(accession, marker, variant, had: true)
+  }
+
+  is_lost = any variant: Text {
+    column.has(number, variant) and not batch.leaves_with(accession, marker, variant, had: true)
+  }
+
+  match self {
+    :added => not was_known and is_known
+    :confirmed => stays and is_called
+    :changed => is_lost and is_known
+    :blanked => is_lost and not is_known
+    :kept => stays and not is_called
+    :still_missing => not was_known and not is_known
+  }
+}
+
 fn Preview.add_marker(edit self, batch: Batch, marker: Text, column: Column, live: Bitmap) {
+  claim before Preview.add_call(preview, accession, effect) {
+    effect.is_what_load_does(batch, marker, column, accession, preview.accessions[accession].number)
+  }
+
   results = batch.markers[marker]
   calls = results.that_count(batch.keep_known)
   var positions = Map<(Text, u32?), u32>()

@@ -69,7 +69,7 @@ pub spec fn Results.first_leave_with(
 }
 
 // Returns the variant that a row's call stands for.
-pub fn Results.variant(self, call: u32?) -> Str? { @variants.list[try call] }
+pub inline fn Results.variant(self, call: u32?) -> Str? { @variants.list[try call] }
 
 // Loading the first `count` rows has the same outcome as loading just these calls.
 pub spec fn Results.first_amount_to(
@@ -235,7 +235,7 @@ fn Batch.add_row(edit self, cells: [Text], heading: Heading, missing: [Text], li
   results.add(accession, if is_missing { none } else { variant }, line)
 }
 
-fn Results.add(edit self, accession: u32, variant: Str?, line: Int) {
+inline fn Results.add(edit self, accession: u32, variant: Str?, line: Int) {
   call = variant.map(name => @variants.number_for(name, "call", line))
   @rows.push(Result { accession, call })
 }

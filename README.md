@@ -32,6 +32,55 @@ A batch given as `-` is refused unless its last line ends with a line break, sin
 have died partway. A batch given by its name needs none, as some spreadsheets write none. So a cut
 at the end of a line, or anywhere in a named batch, can't be seen, and what's there is saved.
 
+**A retest can fail.** With `load --keep-known`, a missing result replaces nothing. The batch's last
+known result for an accession and a marker counts, and if there's none, the stored call stays.
+
+**A preview** takes the same batch and options as a load, and says what that load would do. It
+refuses what the load would, and never changes the store, which may be read-only.
+
+```console
+$ printf 'accession,marker,call\nPI1,m1,--\nPI3,m2,NA\nPI4,m2,G\n' > retest.csv
+$ ./seedbits preview bank.db retest.csv
+would save: 3 results for 3 accessions
+new: 1 accession, 0 markers
+calls: 1 added, 0 confirmed, 1 changed, 1 blanked, 0 kept, 0 still missing
+new variant at 1 marker: --
+differs at 1 of 1 marker: PI1
+```
+
+`calls:` counts each pair of accession and marker once, by the result that counts.
+
+| Stored call | Known result | Missing result |
+|-|-|-|
+| missing or untested | added | still missing |
+| known | confirmed if equal, else changed | blanked, or kept with `--keep-known` |
+
+A `new variant` is one that no accession has at that marker now, so it can show a lab's word for
+missing, as it does here. `differs` gives an accession's changed calls, out of its changed and
+confirmed ones. Those with the most come first, so look there for swapped samples.
+
+**To be able to put calls back,** save `preview --list` before the load, with the load's options. It
+prints each call that would be changed or blanked, as CSV that's a batch itself.
+
+```console
+$ ./seedbits preview bank.db retest.csv --list > undo.csv
+$ cat undo.csv
+accession,marker,call,becomes
+PI1,m1,C,--
+PI3,m2,G,
+$ ./seedbits load bank.db retest.csv
+saved: 3 results for 3 accessions
+$ ./seedbits load bank.db undo.csv
+saved: 2 results for 2 accessions
+$ ./seedbits search bank.db 'm1=C or m2=G'
+PI1
+PI3
+PI4
+```
+
+What the batch added stays: its new accessions, markers and calls, like PI4's here. Load the list
+without `--missing`, since every call in it was stored as a variant.
+
 **A query** combines `marker=variant` and `marker!=variant` with `not`, `and` and `or`, which bind
 in that order, and with parentheses to any depth. Put a name in double quotes if it has a space or
 one of `()=!"`, or is `not`, and double any quote inside it. A search lists the accessions for which
@@ -43,8 +92,8 @@ the output's reader goes away, as after `| head`, 102 if memory runs out, and 10
 or a deletion that doesn't print `saved` is whole or absent, and is safe to run again. If it's only
 that line that can't be written, the message says that the change was saved.
 
-**If one copy of the store's header is damaged,** `search`, `check`, `load` and `delete` print this
-on standard error, and carry on from the other copy:
+**If one copy of the store's header is damaged,** `search`, `preview`, `check`, `load` and `delete`
+print this on standard error, and carry on from the other copy:
 
     seedbits: warning: one copy of the header is damaged, so the last change may be absent
 
@@ -64,11 +113,12 @@ end. src/layout.stet has the format, and src/pager.stet the protocol.
 A bitmap page covers 32,768 accessions, and each variant takes at least one. So a million accessions
 at 20 markers with three variants each take 16 MB, but 400 accessions at 50,000 such markers take
 about 600 MB. On a four-core machine, those 20 million results load in 3 and 6 seconds, with about
-330 MB of memory. A short search or a small correction then takes under 0.1 s.
+330 MB of memory. A short search or a small correction then takes under 0.1 s. A preview takes about
+as long as its load, and about 550 MB if most of those calls would change.
 
-A load or a search holds all of a marker's bitmaps in memory, and goes through them for each result
-or comparison. A million results with 1,000 variants at one marker load in under 3 seconds. But
-80,000 that all differ take up to 23 seconds and 450 MB.
+A load, a preview or a search holds all of a marker's bitmaps in memory, and goes through them for
+each result or comparison. A million results with 1,000 variants at one marker load in under 3
+seconds. But 80,000 that all differ take up to 23 seconds and 450 MB.
 
 ## What's proved
 The proofs about stored data suppose that the disk gives back what was written.
@@ -80,8 +130,10 @@ The proofs about stored data suppose that the disk gives back what was written.
 
 **Loading and deleting**
 - Once a parsed batch has been added, each call in the new catalog's pages is the batch's last for
-  that accession and marker, or else is as it was. This supposes that no two accessions had the same
-  name, and enrolling is proved to keep that so.
+  that accession and marker, or else is as it was. With `--keep-known`, missing results are left out
+  of that. This supposes that no two accessions had the same name, and enrolling is proved to keep
+  that so.
+- With `--keep-known`, every call that was known is still known once the batch has been added.
 - Each of a batch's names gets its own number, and is live. Other accessions keep their names, and
   none is deleted or comes back. Enrolling refuses a batch just when it names a deleted accession.
 - A deletion takes just the accessions that it names out of the live bitmap. It's refused just when
@@ -89,6 +141,12 @@ The proofs about stored data suppose that the disk gives back what was written.
 - Every commit's catalog leads to the names, the live bitmap and the calls that it was given.
 - Bitmaps and names read back from their pages as they were written. The catalog and the header
   decode as they were encoded.
+
+**Previewing**
+- A preview changes no file, and opens none to write.
+- Each call that it counts as added, confirmed, changed, blanked, kept or still missing is just
+  that, by the rule that a load is proved to follow, and by the bitmaps that the catalog leads to.
+  That it counts each pair once, under the right accession, is only tested.
 
 **Committing**
 - Apart from the header, no command overwrites or cuts off a page that the catalog which it read
@@ -110,6 +168,9 @@ The proofs about stored data suppose that the disk gives back what was written.
 - Parsing batches and queries, refusing joined and cut-off batches, dropping the spaces around
   names, printing, and the counts that commands report. The whole command is compared with a slow
   model.
+- The rest of a preview: its totals, new names and variants, `differs` lines and list, that the list
+  puts calls back, and that it refuses what a load does. Also which deleted accessions a refusal
+  names, and their order.
 - That a damaged copy of the header doesn't pass for a whole one. Also that its warning comes just
   once, changes no output or exit code, and isn't given for a copy that's mended or only older.
 - The few lines in src/store.stet that pass a change from one proved step to the next, and keeping

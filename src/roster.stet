@@ -90,6 +90,7 @@ fn Roster.look_up(self, wanted: Names) -> List<Size?> {
 
   var existing = List<Size?>.filled(wanted.list.size, none)
   for accession, name in @list() {
+    // A name has a number just when one of the accessions so far has that name.
     invariant every position, found in existing {
       if found is some(number) {
         number < accession and @named()[number] == wanted.list[position] and @live.has(number)

@@ -1,10 +1,10 @@
 # Notes
 
 ## Open questions
-- **Should a list from `preview --list` load even if one of its rows looks like a header?** Here it
-  doesn't. If the accession called `accession` has the call `marker`, and that becomes `call`, its
-  row has all three headings, so the list is refused as two joined files. Emptying that row's
-  `becomes` cell mends it. Sparing such a row would weaken the check for joined files.
+- **Is a half-read call, such as `A/?`, `A/NA` or `A/`, known to lack T?** Here it is, so
+  `not m1 has T` finds it, as `m1!=A/T` does. Only a whole call can be missing, and even `?/?` is a
+  known one unless it's loaded with `--missing`. If a lab writes such calls, it may be better for
+  `has` to be unknown for every allele but those that were read.
 
 ## Rules that must always hold
 1. A search for samples that lack a variant finds only those known to have a different one. A
@@ -26,6 +26,9 @@
     It refuses just the batches that the load would, with the same message and exit code.
 11. A preview never changes a byte of the store.
 12. With `--keep-known`, no known call becomes unknown.
+13. The order of a call's alleles never changes what `has` finds.
+14. A query that was accepted before there was `has` keeps its answer, and `has` works on the stores
+    from then without loading them again.
 
 ## Other rules that a user would notice
 - An accession that was never tested at a marker is unknown there, like one whose call is missing.
@@ -37,11 +40,15 @@
 - Names are case-sensitive. Spaces around them are dropped, in a batch, a query or a deletion, even
   inside quotes. In a batch, a control character or a blank accession or marker is refused. A
   query's keywords and a batch's headings may be in any case.
-- A call is one opaque name, so `A/T` differs from `A`, and from `T/A`.
+- Except to `has`, a call is one opaque name, so `A/T` differs from `A`, and from `T/A`.
+- `has` splits a call at each `/`, and drops the same spaces around an allele as around a name. An
+  allele matches whole and in the same case. For a missing call, `has` is unknown.
+- `has` is a keyword only straight after a marker, so a name that's `has` needs no quotes.
 - A batch's columns may be in any order, and others are ignored. One bad line refuses the batch.
 - A second header row is any later row with `accession`, `marker` and `call` all among its cells,
   even ignored ones, in any order and case. Spaces around a cell, and a byte order mark at the start
   of the row, are disregarded. A row with only one or two of those words is a result.
+  A list from `preview --list` is refused for such a header row like any other batch.
 - A batch's first bad line is the one that's reported. A last line that lacks its line break, in a
   batch given as `-`, is reported as cut off whatever else is wrong with it. A CR alone isn't one.
 - Within a batch, the last result for an accession and a marker counts. With `--keep-known` it's the
@@ -57,8 +64,11 @@
   just the cells that have a comma or a quote, and ends its lines with LF.
 - A preview reports the damage that the load would meet, so not a bad page at another marker, unless
   the file has been cut short of it.
-- A query is refused if it names a marker that no batch had, or compares with `?` or `NA`. A variant
-  that no stored call has gets a warning, and the search goes ahead.
+- A query is refused if it names a marker that no batch had, a variant or an allele that's `?` or
+  `NA`, or an allele with a `/` in it, even in quotes.
+- A variant or an allele that no stored call at its marker has gets a warning, and the search goes
+  ahead. Each warning comes once, in the query's order, and `m=C or m has C` gets one of each kind.
+  A deleted accession's call still counts as stored.
 - A search lists accessions in the order that they were first loaded. Finding none exits with 0.
 - Deleting a name that was never loaded refuses the whole command. Deleting one twice is harmless.
 - A deleted accession's name and calls are hidden, but stay in the file.

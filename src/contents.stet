@@ -8,7 +8,7 @@ import ./blob { Blob }
 import ./column { Column }
 import ./layout { PageNumber }
 import ./pager { Damage, Pager, Pages, Transaction, file_has }
-import ./query { Query }
+import ./query { Comparison, Query }
 import ./roster { Roster }
 import ./search { Columns }
 
@@ -228,7 +228,7 @@ pub data UnknownMarker { name: Text }
 // `columns` has the stored calls of each marker that the query names.
 pub spec fn Catalog.stores_columns(self, pages: Pages, query: Query, columns: Columns) -> Bool {
   every step in query.steps {
-    if step is :has(marker, _) {
+    if step is :comparison(Comparison { marker, .. }) {
       @markers.get(marker) is some(stored)
         and columns.get(marker) is some(column)
         and stores_column(stored, pages, column)
@@ -244,7 +244,7 @@ pub fn read_columns(saved: Pager, catalog: Catalog, query: Query) -> Columns {
   var columns = Columns()
   for at, step in query.steps {
     invariant every done in query.steps[..at] {
-      if done is :has(marker, _) { columns.has(marker) }
+      if done is :comparison(Comparison { marker, .. }) { columns.has(marker) }
     }
 
     invariant every pages: Pages, marker: Text {
@@ -253,7 +253,7 @@ pub fn read_columns(saved: Pager, catalog: Catalog, query: Query) -> Columns {
       }
     }
 
-    :has(marker, _) = step else continue
+    :comparison(Comparison { marker, .. }) = step else continue
     stored = catalog.markers.get(marker) else fail UnknownMarker { name: marker }
     if not columns.has(marker) { columns[marker] = read_column(saved, stored) }
   }

@@ -154,8 +154,8 @@ fn run(command: Command) {
       found = store.find(file.path(), query.parse(text))
 
       // Every known call differs from a mistyped variant, so `!=` would quietly find too much.
-      for (marker, variant) in found.unseen {
-        io.print_error("seedbits: warning: no call at {marker} is {variant}")
+      for unseen in found.unseen {
+        io.print_error("seedbits: warning: no call at {unseen.marker} is {unseen.name}")
       }
 
       print(found.names)

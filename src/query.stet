@@ -9,16 +9,21 @@
 import scan { Scanner }
 import ./batch
 
+// A question about the call at one marker.
+pub data Comparison { marker: Text, name: Text }
+
+pub fn Comparison.holds_for(self, call: Str) -> Bool { call == @name }
+
 // An operand is the position of an earlier step.
 pub type Step =
-  | has(marker: Text, variant: Text)
+  | comparison(Comparison)
   | negation(operand: Size)
   | both(left: Size, right: Size)
   | either(left: Size, right: Size)
 
 fn Step.only_uses_steps_before(self, position: Size) -> Bool {
   match self {
-    :has(_, _) => true
+    :comparison(_) => true
     :negation(operand) => operand < position
     :both(left, right) | :either(left, right) => left < position and right < position
   }
@@ -118,7 +123,7 @@ fn Builder.read_operand(edit self, edit input: Scanner) {
   marker = read_name(edit input, "a marker")
   is_negated = input.eat_token("!=")
   if not is_negated and not input.eat_token("=") { fail input.error("expected = or !=") }
-  @steps.push(:has(marker, read_variant(edit input)))
+  @steps.push(:comparison(Comparison { marker, name: read_variant(edit input) }))
   if is_negated { @steps.push(:negation(@latest())) }
 
   while input.skip_to_token() == ')' {

@@ -1,6 +1,6 @@
 fn step_text(query: Query, at: Size) -> Text {
   match query.steps[at] {
-    :has(marker, variant) => "{marker}:{variant}"
+    :comparison(Comparison { marker, name }) => "{marker}:{name}"
     :negation(operand) => "~{step_text(query, operand)}"
     :both(left, right) => "({step_text(query, left)} & {step_text(query, right)})"
     :either(left, right) => "({step_text(query, left)} | {step_text(query, right)})"

@@ -1,7 +1,7 @@
 // Answers a query in three-valued logic, for 64 accessions at a time.
 import ./bitmap { Bitmap, has_bit }
 import ./column { Column }
-import ./query { Query }
+import ./query { Comparison, Query }
 
 // The columns of the markers that a query names.
 pub type Columns = Map<Text, Column>
@@ -9,8 +9,12 @@ pub type Columns = Map<Text, Column>
 // What the calls say about a query, for one accession.
 pub type Truth = yes | no | unknown
 
-pub spec fn truth_of_call(column: Column, variant: Text, accession: Size) -> Truth {
-  if column.has(accession, variant) { return :yes }
+spec fn call_satisfies(column: Column, comparison: Comparison, accession: Size) -> Bool {
+  any call, carriers in column.variants { carriers.has(accession) and comparison.holds_for(call) }
+}
+
+pub spec fn truth_of_call(column: Column, comparison: Comparison, accession: Size) -> Truth {
+  if call_satisfies(column, comparison, accession) { return :yes }
   if any _, carriers in column.variants { carriers.has(accession) } { :no } else { :unknown }
 }
 
@@ -20,9 +24,9 @@ pub spec fn truth(query: Query, at: Size, columns: Columns, accession: Size) -> 
 
   if at >= query.steps.size { return :unknown }
   match query.steps[at] {
-    :has(marker, variant) => {
-      column = columns.get(marker) else return :unknown
-      truth_of_call(column, variant, accession)
+    :comparison(comparison) => {
+      column = columns.get(comparison.marker) else return :unknown
+      truth_of_call(column, comparison, accession)
     }
     :negation(operand) => match truth(query, operand, columns, accession) {
       :yes => :no
@@ -53,12 +57,17 @@ spec fn Truths.says(self, bit: bitmap.Bit, expected: Truth) -> Bool {
   has_bit(@yes, bit) == (expected is :yes) and has_bit(@no, bit) == (expected is :no)
 }
 
-fn compare(column: Column, variant: Text, index: WordIndex) -> Truths {
+fn compare(column: Column, comparison: Comparison, index: WordIndex) -> Truths {
   claim every bit in 0..64 {
-    result.says(bit, truth_of_call(column, variant, 64 * index + bit))
+    result.says(bit, truth_of_call(column, comparison, 64 * index + bit))
   }
 
-  yes = if column.variants.get(variant) is some(carriers) { carriers.word(index) } else { 0 }
+  yes = if column.variants.get(comparison.name) is some(carriers) {
+    carriers.word(index)
+  } else {
+    0
+  }
+
   var called: u64 = 0
   for _, carriers in column.variants {
     invariant every bit in 0..64 {
@@ -87,9 +96,9 @@ fn evaluate_step(query: Query, earlier: [Truths], columns: Columns, index: WordI
   }
 
   match query.steps[earlier.size] {
-    :has(marker, variant) => {
-      column = columns.get(marker) else return Truths { yes: 0, no: 0 }
-      compare(column, variant, index)
+    :comparison(comparison) => {
+      column = columns.get(comparison.marker) else return Truths { yes: 0, no: 0 }
+      compare(column, comparison, index)
     }
     :negation(operand) => Truths { yes: earlier[operand].no, no: earlier[operand].yes }
     :both(left, right) => Truths {
@@ -140,7 +149,8 @@ spec fn really_holds(query: Query, at: Size, real: Map<Text, Text>) -> Bool {
 
   if at >= query.steps.size { return false }
   match query.steps[at] {
-    :has(marker, variant) => real.get(marker) is some(carried) and carried == variant
+    :comparison(comparison) =>
+      real.get(comparison.marker) is some(carried) and comparison.holds_for(carried)
     :negation(operand) => not really_holds(query, operand, real)
     :both(left, right) => really_holds(query, left, real) and really_holds(query, right, real)
     :either(left, right) => really_holds(query, left, real) or really_holds(query, right, real)
@@ -185,7 +195,7 @@ proof fn known_truths_are_real(
   claim if truth(query, at, columns, accession) is :no { not really_holds(query, at, real) }
 
   match query.steps[at] {
-    :has(_, _) => {}
+    :comparison(_) => {}
     :negation(operand) => known_truths_are_real(query, operand, columns, accession, real)
     :both(left, right) | :either(left, right) => {
       known_truths_are_real(query, left, columns, accession, real)

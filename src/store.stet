@@ -5,7 +5,7 @@ import ./contents { Catalog }
 import ./loading
 import ./pager { Pages, Transaction, file_has }
 import ./previewing { Preview }
-import ./query { Query }
+import ./query { Comparison, Query }
 import ./roster { Roster }
 import ./search { Columns }
 
@@ -54,8 +54,8 @@ pub fn delete(path: Path, written: [Text]) -> Size {
 }
 
 pub data Found {
-  names: Text,                // the accessions that are known to satisfy the query, one to a line
-  unseen: Set<(Text, Text)>,  // each marker and variant in the query that no call has
+  names: Text,              // the accessions that are known to satisfy the query, one to a line
+  unseen: Set<Comparison>,  // the query's comparisons that hold for no stored call
 }
 
 pub fn find(path: Path, query: Query) -> Found {
@@ -86,15 +86,16 @@ pub fn find(path: Path, query: Query) -> Found {
   roster = contents.read_roster(saved, catalog)
   Found {
     names: roster.names_of(search.matching(query, columns, roster.live)),
-    unseen: unseen_variants(query, columns),
+    unseen: unseen_comparisons(query, columns),
   }
 }
 
-fn unseen_variants(query: Query, columns: Columns) -> Set<(Text, Text)> {
-  var unseen = Set<(Text, Text)>()
+fn unseen_comparisons(query: Query, columns: Columns) -> Set<Comparison> {
+  var unseen = Set<Comparison>()
   for step in query.steps {
-    :has(marker, variant) = step else continue
-    if not columns[marker].variants.has(variant) { _ = unseen.add((marker, variant)) }
+    :comparison(comparison) = step else continue
+    is_seen = columns[comparison.marker].variants.any((call, _) => comparison.holds_for(call))
+    if not is_seen { _ = unseen.add(comparison) }
   }
 
   unseen

@@ -38,6 +38,15 @@ pub fn Bitmap.add(edit self, accession: Size) {
   @words[index] = with_bit(@words[index], accession % 64)
 }
 
+pub fn Bitmap.add_all(edit self, others: Bitmap) {
+  claim every accession: Size {
+    @has(accession) == (others.has(accession) or (old self).has(accession))
+  }
+
+  @words.grow_to(others.words.size, 0)
+  for index, word in others.words { @words[index] |= word }
+}
+
 pub fn Bitmap.remove(edit self, accession: Size) {
   claim every other: Size {
     @has(other) == (other != accession and (old self).has(other))

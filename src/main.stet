@@ -155,7 +155,8 @@ fn run(command: Command) {
 
       // Every known call differs from a mistyped variant, so `!=` would quietly find too much.
       for unseen in found.unseen {
-        io.print_error("seedbits: warning: no call at {unseen.marker} is {unseen.name}")
+        query.Comparison { marker, relation, name } = unseen
+        io.print_error("seedbits: warning: no call at {marker} {relation.verb} {name}")
       }
 
       print(found.names)

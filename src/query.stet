@@ -2,17 +2,28 @@
 //
 //     query = term { "or" term }
 //     term = factor { "and" factor }
-//     factor = "not" factor | "(" query ")" | name "=" name | name "!=" name
+//     factor = "not" factor | "(" query ")" | name ( "=" | "!=" | "has" ) name
 //
 // A query is parsed into a flat list and not a tree, so nothing recurses and it can nest to any
 // depth.
 import scan { Scanner }
 import ./batch
 
-// A question about the call at one marker.
-pub data Comparison { marker: Text, name: Text }
+// How a call is compared with a name, and the words that messages have for that.
+pub table Relation | verb: Str | object: Str {
+  equals           | "is"      | "a variant"
+  has              | "has"     | "an allele"
+}
 
-pub fn Comparison.holds_for(self, call: Str) -> Bool { call == @name }
+// A question about the call at one marker.
+pub data Comparison { marker: Text, relation: Relation, name: Text }
+
+pub fn Comparison.holds_for(self, call: Str) -> Bool {
+  match @relation {
+    :equals => call == @name
+    :has => call.split('/').any(allele => batch.name_in(allele) == @name)
+  }
+}
 
 // An operand is the position of an earlier step.
 pub type Step =
@@ -85,16 +96,22 @@ fn read_name(edit input: Scanner, what: Str) -> Text {
   name
 }
 
-// A search for `m=NA` would find nothing, which would read as "no call is missing".
-fn read_variant(edit input: Scanner) -> Text {
+// Reads the variant or the allele that ends a comparison.
+fn read_object(edit input: Scanner, relation: Relation) -> Text {
   _ = input.skip_to_token()
   start = input.offset()
-  variant = read_name(edit input, "a variant")
-  if batch.missing_calls.has(variant) {
-    fail input.error_at(start, "{variant} is a missing call, and not a variant")
+  name = read_name(edit input, relation.object)
+
+  // A search for `m=NA` would find nothing, which would read as "no call is missing".
+  if batch.missing_calls.has(name) {
+    fail input.error_at(start, "{name} is a missing call, and not {relation.object}")
   }
 
-  variant
+  if relation is :has and name.has('/') {
+    fail input.error_at(start, "an allele can't have a / in it, so ask for each one by itself")
+  }
+
+  name
 }
 
 fn is_name_char(c: Char) -> Bool { Int(c) > 127 or name_bytes.has(u8(Int(c))) }
@@ -122,8 +139,15 @@ fn Builder.read_operand(edit self, edit input: Scanner) {
 
   marker = read_name(edit input, "a marker")
   is_negated = input.eat_token("!=")
-  if not is_negated and not input.eat_token("=") { fail input.error("expected = or !=") }
-  @steps.push(:comparison(Comparison { marker, name: read_variant(edit input) }))
+  relation: Relation = if is_negated or input.eat_token("=") {
+    :equals
+  } else if eat_keyword(edit input, "has") {
+    :has
+  } else {
+    fail input.error("expected = or != or has")
+  }
+
+  @steps.push(:comparison(Comparison { marker, relation, name: read_object(edit input, relation) }))
   if is_negated { @steps.push(:negation(@latest())) }
 
   while input.skip_to_token() == ')' {

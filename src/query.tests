@@ -1,6 +1,7 @@
 fn step_text(query: Query, at: Size) -> Text {
   match query.steps[at] {
-    :comparison(Comparison { marker, name }) => "{marker}:{name}"
+    :comparison(Comparison { marker, relation: :equals, name }) => "{marker}:{name}"
+    :comparison(Comparison { marker, relation: :has, name }) => "{marker}[{name}]"
     :negation(operand) => "~{step_text(query, operand)}"
     :both(left, right) => "({step_text(query, left)} & {step_text(query, right)})"
     :either(left, right) => "({step_text(query, left)} | {step_text(query, right)})"
@@ -32,7 +33,7 @@ test "a name may have punctuation, and anything at all in quotes" {
 
 test "a mistake is reported with its column" {
   expect parsed("") == "1: expected a marker"
-  expect parsed("a") == "2: expected = or !="
+  expect parsed("a") == "2: expected = or != or has"
   expect parsed("a=") == "3: expected a variant"
   expect parsed(`a=""`) == "5: expected a variant"
   expect parsed(`a=" "`) == "6: expected a variant"
@@ -48,6 +49,40 @@ test "a missing call isn't something to compare with" {
   expect parsed("a=NA") == "3: NA is a missing call, and not a variant"
   expect parsed(`a=" NA"`) == "3: NA is a missing call, and not a variant"
   expect parsed("a != ?") == "6: ? is a missing call, and not a variant"
+}
+
+test "has stands wherever = may, in either case" {
+  expect parsed("a has 1 or not b HAS 2 and (c Has 3)") == "(a[1] | (~b[2] & c[3]))"
+  expect parsed(`"ssr 2"has" 152 ""bp"" "`) == `ssr 2[152 "bp"]`
+}
+
+test "has is only a keyword after a marker" {
+  expect parsed("has has has or not has=has and has != HAS") == "(has[has] | (~has:has & ~has:HAS))"
+  expect parsed("and has or or or has not") == "(and[or] | or[not])"
+  expect parsed("not has A") == "9: expected = or != or has"
+  expect parsed(each("a hash", `a "has" A`, "a not has A")) == "3: expected = or != or has"
+}
+
+test "an allele is refused as a variant is, and for a slash" {
+  expect parsed(each("a has", "a has=A")) == "6: expected an allele"
+  expect parsed(`a has " "`) == "10: expected an allele"
+  expect parsed(`a has " NA"`) == "7: NA is a missing call, and not an allele"
+  expect parsed("a has ?") == "7: ? is a missing call, and not an allele"
+  expect parsed("a has {each("A/T", `"A / T"`, "A/", "/")}")
+    == "7: an allele can't have a / in it, so ask for each one by itself"
+}
+
+fn has_allele(call: Str, name: Text) -> Bool {
+  Comparison { marker: "m", relation: :has, name }.holds_for(call)
+}
+
+test "only a slash separates alleles, which match whole and in the same case" {
+  for call in ["A", "A/T", "T / A", "G/G/T/A", "T/\u{a0}A\u{2003}/G", "A/", "//A", "?/A"] {
+    expect has_allele(call, "A")
+  }
+
+  for call in ["AT", "a/G", "A|T", "A T", "A,T", "A\\T", "/"] { expect not has_allele(call, "A") }
+  expect not has_allele("152/158", "15")
 }
 
 test "nesting has no limit" {

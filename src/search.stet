@@ -46,6 +46,32 @@ pub spec fn truth(query: Query, at: Size, columns: Columns, accession: Size) -> 
   }
 }
 
+// Returns the accessions whose call satisfies the comparison.
+fn satisfying(column: Column, comparison: Comparison) -> Bitmap {
+  var found = Bitmap {}
+  for call, carriers in column.variants {
+    if comparison.holds_for(call) { found.add_all(carriers) }
+  }
+
+  found
+}
+
+// The carriers for each `has` in a query. The store has no bitmap for an allele, so they're
+// gathered before the search, which would otherwise split each call again for every word.
+type Alleles = Map<Comparison, Bitmap>
+
+fn gather_alleles(query: Query, columns: Columns) -> Alleles {
+  var alleles = Alleles()
+  for step in query.steps {
+    :comparison(comparison) = step else continue
+    if comparison.relation is :equals or alleles.has(comparison) { continue }
+    column = columns.get(comparison.marker) else continue
+    alleles[comparison] = satisfying(column, comparison)
+  }
+
+  alleles
+}
+
 // The position of a word in a bitmap.
 type WordIndex = Int where 0 <= it < 1 << 50
 
@@ -57,15 +83,14 @@ spec fn Truths.says(self, bit: bitmap.Bit, expected: Truth) -> Bool {
   has_bit(@yes, bit) == (expected is :yes) and has_bit(@no, bit) == (expected is :no)
 }
 
-fn compare(column: Column, comparison: Comparison, index: WordIndex) -> Truths {
+fn compare(column: Column, comparison: Comparison, alleles: Alleles, index: WordIndex) -> Truths {
   claim every bit in 0..64 {
     result.says(bit, truth_of_call(column, comparison, 64 * index + bit))
   }
 
-  yes = if column.variants.get(comparison.name) is some(carriers) {
-    carriers.word(index)
-  } else {
-    0
+  yes = match comparison.relation {
+    :equals => column.variants.get(comparison.name)?.word(index) else 0
+    :has => alleles[comparison].word(index)
   }
 
   var called: u64 = 0
@@ -89,7 +114,13 @@ spec fn are_right(results: [Truths], query: Query, columns: Columns, index: Word
 }
 
 // Evaluates the step that comes after those whose results are `earlier`.
-fn evaluate_step(query: Query, earlier: [Truths], columns: Columns, index: WordIndex) -> Truths {
+fn evaluate_step(
+  query: Query,
+  earlier: [Truths],
+  columns: Columns,
+  alleles: Alleles,
+  index: WordIndex,
+) -> Truths {
   proved require earlier.size < query.steps.size and are_right(earlier, query, columns, index)
   claim every bit in 0..64 {
     result.says(bit, truth(query, earlier.size, columns, 64 * index + bit))
@@ -98,7 +129,7 @@ fn evaluate_step(query: Query, earlier: [Truths], columns: Columns, index: WordI
   match query.steps[earlier.size] {
     :comparison(comparison) => {
       column = columns.get(comparison.marker) else return Truths { yes: 0, no: 0 }
-      compare(column, comparison, index)
+      compare(column, comparison, alleles, index)
     }
     :negation(operand) => Truths { yes: earlier[operand].no, no: earlier[operand].yes }
     :both(left, right) => Truths {
@@ -113,7 +144,7 @@ fn evaluate_step(query: Query, earlier: [Truths], columns: Columns, index: WordI
 }
 
 // Returns the truths of the whole query, for the accessions in word `index` of the bitmaps.
-fn evaluate(query: Query, columns: Columns, index: WordIndex) -> Truths {
+fn evaluate(query: Query, columns: Columns, alleles: Alleles, index: WordIndex) -> Truths {
   claim every bit in 0..64 {
     result.says(bit, truth(query, query.steps.size - 1, columns, 64 * index + bit))
   }
@@ -125,7 +156,7 @@ fn evaluate(query: Query, columns: Columns, index: WordIndex) -> Truths {
     // A step's operands come before it, so they're already right.
     invariant are_right(results, query, columns, index)
 
-    results.push(evaluate_step(query, results, columns, index))
+    results.push(evaluate_step(query, results, columns, alleles, index))
   }
 
   results[results.size - 1]
@@ -138,8 +169,12 @@ pub fn matching(query: Query, columns: Columns, live: Bitmap) -> Bitmap {
       == (live.has(accession) and truth(query, query.steps.size - 1, columns, accession) is :yes)
   }
 
+  alleles = gather_alleles(query, columns)
   var words = List<u64>()
-  for index, word in live.words { words.push(word & evaluate(query, columns, index).yes) }
+  for index, word in live.words {
+    words.push(word & evaluate(query, columns, alleles, index).yes)
+  }
+
   Bitmap { words }
 }
 

@@ -29,6 +29,12 @@ test "every known call differs from a variant that nobody has" {
   expect finds("m!=G", m, :a) == (m is not :missing)
 }
 
+test "lacking an allele means having a known call without it" {
+  m = each(Call.all)
+  expect finds(each("m has A", "not not m has A", "not m has T"), m, :a) == (m is :a)
+  expect finds(each("not m has G", "m has A or not m has A"), m, :a) == (m is not :missing)
+}
+
 test "one known side can settle an operator" {
   m = each(Call.all)
   n = each(Call.all)

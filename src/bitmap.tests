@@ -20,6 +20,14 @@ test "a bitmap agrees with a plain set" (steps: List<Step>) {
   expect bitmap.is_empty() == model.is_empty()
 }
 
+test "a bitmap gains the accessions of a longer or shorter one" (first: Bitmap, second: Bitmap) {
+  var both = copy first
+  both.add_all(second)
+  for accession in 0..=64 * max(first.words.size, second.words.size) {
+    expect both.has(accession) == (first.has(accession) or second.has(accession))
+  }
+}
+
 test "a bitmap reads back from its bytes" (bitmap: Bitmap) {
   expect Bitmap.from_bytes(bitmap.to_bytes()) == bitmap
 }

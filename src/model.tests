@@ -5,11 +5,21 @@ import ./main
 
 type Accession = p | q | r | s
 type Marker = m | n
-type Variant = a | c | g
+type Allele = a | c | g
+
+// These are in byte order, as a preview lists them.
+table Variant | written: Str | alleles: [Allele] {
+  a           | "a"          | [:a]
+  a_c         | "a/c"        | [:a, :c]
+  c           | "c"          | [:c]
+  c_a         | "c/a"        | [:c, :a]
+  g_g_c       | "g/g/c"      | [:g, :g, :c]
+}
 
 type Expression =
-  | has(Marker, Variant)
+  | equals(Marker, Variant)
   | lacks(Marker, Variant)
+  | has(Marker, Allele)
   | negation(Expression)
   | both(Expression, Expression)
   | either(Expression, Expression)
@@ -30,16 +40,22 @@ type Model {
   history: List<Line> = [],
 }
 
+fn Model.latest_call(self, accession: Accession, marker: Marker) -> Variant? {
+  (try @history.last_where(line => line.accession == accession and line.marker == marker)).call
+}
+
 // False is 0, unknown is 1 and true is 2.
 fn Model.value(self, accession: Accession, expression: Expression) -> Int {
   match expression {
-    :has(marker, variant) => {
-      latest = @history.last_where(line => line.accession == accession and line.marker == marker)
-        else return 1
-      call = latest.call else return 1
+    :equals(marker, variant) => {
+      call = @latest_call(accession, marker) else return 1
       if call == variant { 2 } else { 0 }
     }
-    :lacks(marker, variant) => 2 - @value(accession, :has(marker, variant))
+    :has(marker, allele) => {
+      call = @latest_call(accession, marker) else return 1
+      if call.alleles.has(allele) { 2 } else { 0 }
+    }
+    :lacks(marker, variant) => 2 - @value(accession, :equals(marker, variant))
     :negation(inner) => 2 - @value(accession, inner)
     :both(left, right) => min(@value(accession, left), @value(accession, right))
     :either(left, right) => max(@value(accession, left), @value(accession, right))
@@ -79,8 +95,9 @@ fn Model.apply(edit self, step: Step) -> Bool {
 // `or` is 0, `and` is 1 and `not` is 2.
 fn written(expression: Expression, binding: Int = 0) -> Text {
   (text, own) = match expression {
-    :has(marker, variant) => ("{marker.name}={variant.name}", 2)
-    :lacks(marker, variant) => ("{marker.name}!={variant.name}", 2)
+    :equals(marker, variant) => ("{marker.name}={variant.written}", 2)
+    :lacks(marker, variant) => ("{marker.name}!={variant.written}", 2)
+    :has(marker, allele) => ("{marker.name} has {allele.name}", 2)
     :negation(inner) => ("not {written(inner, 2)}", 2)
     :both(left, right) => ("{written(left, 1)} and {written(right, 1)}", 1)
     :either(left, right) => ("{written(left, 0)} or {written(right, 0)}", 0)
@@ -89,7 +106,7 @@ fn written(expression: Expression, binding: Int = 0) -> Text {
   if own < binding { "({text})" } else { text }
 }
 
-fn Line.text(self) -> Text { "{@accession.name},{@marker.name},{@call?.name else ""}" }
+fn Line.text(self) -> Text { "{@accession.name},{@marker.name},{@call?.written else ""}" }
 
 fn load(rows: [Text], ending: Str = "\n", keep_known: Bool = false) -> Int {
   lines = rows.map(row => "\n{row}").join("")
@@ -125,7 +142,7 @@ test "every search agrees with the model" (steps: List<Step>, expression: Expres
 
 fn Model.call(self, accession: Accession, marker: Marker) -> Variant? {
   if @deleted.has(accession) { return none }
-  (try @history.last_where(line => line.accession == accession and line.marker == marker)).call
+  @latest_call(accession, marker)
 }
 
 fn Model.has_variant(self, marker: Marker, variant: Variant) -> Bool {
@@ -191,7 +208,7 @@ fn expected_summary(lines: [Line], before: Model, after: Model) -> Text {
       marker => after.has_variant(marker, variant) and not before.has_variant(marker, variant)
     )
     if count > 0 {
-      text.add("new variant at {counted(count, "marker")}: {variant.name}\n")
+      text.add("new variant at {counted(count, "marker")}: {variant.written}\n")
     }
   }
 
@@ -211,7 +228,9 @@ fn expected_list(lines: [Line], before: Model, after: Model) -> Text {
   var text = "accession,marker,call,becomes\n"
   for pair in pairs_in(lines, before, after) {
     if pair.before is some(call) and pair.after != call {
-      text.add("{pair.accession.name},{pair.marker.name},{call.name},{pair.after?.name else ""}\n")
+      text.add(
+        "{pair.accession.name},{pair.marker.name},{call.written},{pair.after?.written else ""}\n"
+      )
     }
   }
 
@@ -221,7 +240,7 @@ fn expected_list(lines: [Line], before: Model, after: Model) -> Text {
 fn expect_calls_of(model: Model) {
   for marker in model.markers {
     for variant in Variant.all {
-      asked = Expression.has(marker, variant)
+      asked = Expression.equals(marker, variant)
       expect run_command("search db {written(asked)}").stdout == model.search(asked)
     }
   }

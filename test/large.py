@@ -67,6 +67,14 @@ def check(store, accessions, markers):
         if a not in deleted and (calls[0][a] in ("T", "A/T") or calls[last][a] == "T")
     ]
     assert run("search", store, f"not (m0=A and m{last}!=T)").split() == expected
+
+    expected = [
+        f"p{a}"
+        for a in range(accessions)
+        if a not in deleted and (calls[0][a] in ("A", "A/T") or calls[last][a] == "A")
+    ]
+    assert run("search", store, f"m0 has A or not m{last} has T").split() == expected
+
     live = accessions - len(deleted)
     assert run("check", store) == f"ok: {live:,} accessions, {len(deleted)} deleted, {markers:,} markers\n"
 

@@ -25,6 +25,12 @@ pub fn Comparison.holds_for(self, call: Str) -> Bool {
   }
 }
 
+pub proof fn the_order_of_alleles_is_ignored(comparison: Comparison, call: Str, reordered: Str) {
+  require comparison.relation is :has
+  require is_permutation(call.split('/').remaining(), reordered.split('/').remaining())
+  claim comparison.holds_for(call) == comparison.holds_for(reordered)
+}
+
 // An operand is the position of an earlier step.
 pub type Step =
   | comparison(Comparison)

@@ -48,6 +48,10 @@ pub spec fn truth(query: Query, at: Size, columns: Columns, accession: Size) -> 
 
 // Returns the accessions whose call satisfies the comparison.
 fn satisfying(column: Column, comparison: Comparison) -> Bitmap {
+  claim every accession: Size {
+    result.has(accession) == call_satisfies(column, comparison, accession)
+  }
+
   var found = Bitmap {}
   for call, carriers in column.variants {
     if comparison.holds_for(call) { found.add_all(carriers) }
@@ -60,9 +64,39 @@ fn satisfying(column: Column, comparison: Comparison) -> Bitmap {
 // gathered before the search, which would otherwise split each call again for every word.
 type Alleles = Map<Comparison, Bitmap>
 
+spec fn is_gathered(alleles: Alleles, column: Column, comparison: Comparison) -> Bool {
+  alleles.get(comparison) is some(carriers) and every accession: Size {
+    carriers.has(accession) == call_satisfies(column, comparison, accession)
+  }
+}
+
+spec fn are_gathered(alleles: Alleles, query: Query, columns: Columns) -> Bool {
+  every step in query.steps {
+    if step is :comparison(comparison)
+        and comparison.relation is :has
+        and columns.get(comparison.marker) is some(column) {
+      is_gathered(alleles, column, comparison)
+    }
+  }
+}
+
 fn gather_alleles(query: Query, columns: Columns) -> Alleles {
+  claim are_gathered(result, query, columns)
+
   var alleles = Alleles()
-  for step in query.steps {
+  for at, step in query.steps {
+    invariant every done in query.steps[..at] {
+      if done is :comparison(asked) and asked.relation is :has and columns.has(asked.marker) {
+        alleles.has(asked)
+      }
+    }
+
+    invariant every asked: Comparison {
+      if alleles.has(asked) and columns.get(asked.marker) is some(calls) {
+        is_gathered(alleles, calls, asked)
+      }
+    }
+
     :comparison(comparison) = step else continue
     if comparison.relation is :equals or alleles.has(comparison) { continue }
     column = columns.get(comparison.marker) else continue
@@ -84,6 +118,7 @@ spec fn Truths.says(self, bit: bitmap.Bit, expected: Truth) -> Bool {
 }
 
 fn compare(column: Column, comparison: Comparison, alleles: Alleles, index: WordIndex) -> Truths {
+  proved require comparison.relation is :equals or is_gathered(alleles, column, comparison)
   claim every bit in 0..64 {
     result.says(bit, truth_of_call(column, comparison, 64 * index + bit))
   }
@@ -122,6 +157,7 @@ fn evaluate_step(
   index: WordIndex,
 ) -> Truths {
   proved require earlier.size < query.steps.size and are_right(earlier, query, columns, index)
+  proved require are_gathered(alleles, query, columns)
   claim every bit in 0..64 {
     result.says(bit, truth(query, earlier.size, columns, 64 * index + bit))
   }
@@ -145,6 +181,7 @@ fn evaluate_step(
 
 // Returns the truths of the whole query, for the accessions in word `index` of the bitmaps.
 fn evaluate(query: Query, columns: Columns, alleles: Alleles, index: WordIndex) -> Truths {
+  proved require are_gathered(alleles, query, columns)
   claim every bit in 0..64 {
     result.says(bit, truth(query, query.steps.size - 1, columns, 64 * index + bit))
   }

@@ -81,10 +81,30 @@ PI4
 What the batch added stays: its new accessions, markers and calls, like PI4's here. Load the list
 without `--missing`, since every call in it was stored as a variant.
 
-**A query** combines `marker=variant` and `marker!=variant` with `not`, `and` and `or`, which bind
-in that order, and with parentheses to any depth. Put a name in double quotes if it has a space or
-one of `()=!"`, or is `not`, and double any quote inside it. A search lists the accessions for which
-the query is known to be true, by SQL's three-valued logic.
+**A query** combines `marker=variant`, `marker!=variant` and `marker has allele` with `not`, `and`
+and `or`, which bind in that order, and with parentheses to any depth. Put a name in double quotes
+if it has a space or one of `()=!"`, or is `not`, and double any quote inside it. A search lists the
+accessions for which the query is known to be true, by SQL's three-valued logic.
+
+**To find the carriers of an allele,** use `has`. A call's alleles are separated by `/`, and spaces
+around them don't count. An allele matches whole and in the same case, so `152/158` doesn't have
+`15`. To `=`, `!=` and a preview, a call is one name, so `152/158` differs from `158/152`.
+
+```console
+$ printf 'accession,marker,call\nPI1,ssr,152/158\nPI3,ssr,160/152\nPI4,ssr,158\nPI5,ssr,\n' > ssr.csv
+$ ./seedbits load bank.db ssr.csv
+saved: 4 results for 4 accessions
+$ ./seedbits search bank.db 'ssr has 152'
+PI1
+PI3
+$ ./seedbits search bank.db 'ssr has 158 and ssr has 152'
+PI1
+$ ./seedbits search bank.db 'not ssr has 152'
+PI4
+```
+
+PI5's call is missing, so it isn't known to lack 152. Only a whole call can be missing: `158/?` is a
+known call, and `not ssr has 152` would find it.
 
 **The exit code** is 1 for a request that's refused and changes nothing, 2 for a wrong command line,
 and 3 if a file or standard output can't be read or written, or the store is damaged. It's 141 if
@@ -127,6 +147,8 @@ The proofs about stored data suppose that the disk gives back what was written.
 - Given a parsed query of any depth, a search lists exactly the accessions that aren't deleted and
   for which three-valued logic says true, from the bitmaps that the catalog leads to. Each of them
   satisfies the query whatever its missing calls turn out to be. A search never writes.
+- For `has`, that goes by the program's own test of whether a call has an allele. The order of the
+  call's alleles never changes that test's answer.
 
 **Loading and deleting**
 - Once a parsed batch has been added, each call in the new catalog's pages is the batch's last for
@@ -168,6 +190,8 @@ The proofs about stored data suppose that the disk gives back what was written.
 - Parsing batches and queries, refusing joined and cut-off batches, dropping the spaces around
   names, printing, and the counts that commands report. The whole command is compared with a slow
   model.
+- That `has` splits a call just at `/`, and matches an allele whole and in the same case. Also the
+  warning for a variant or an allele that no call has.
 - The rest of a preview: its totals, new names and variants, `differs` lines and list, that the list
   puts calls back, and that it refuses what a load does. Also which deleted accessions a refusal
   names, and their order.

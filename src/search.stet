@@ -84,13 +84,7 @@ fn gather_alleles(query: Query, columns: Columns) -> Alleles {
   claim are_gathered(result, query, columns)
 
   var alleles = Alleles()
-  for at, step in query.steps {
-    invariant every done in query.steps[..at] {
-      if done is :comparison(asked) and asked.relation is :has and columns.has(asked.marker) {
-        alleles.has(asked)
-      }
-    }
-
+  for step in query.steps {
     invariant every asked: Comparison {
       if alleles.has(asked) and columns.get(asked.marker) is some(calls) {
         is_gathered(alleles, calls, asked)

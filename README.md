@@ -141,50 +141,50 @@ each result or comparison. A million results with 1,000 variants at one marker l
 seconds. But 80,000 that all differ take up to 23 seconds and 450 MB.
 
 ## What's proved
-The proofs about stored data suppose that the disk gives back what was written.
+The proofs suppose that the disk gives back what was written. Each is about a single command, once
+its batch or query has been parsed. That the next command finds what this one saved is only tested,
+and so is crash safety as a whole. So is that a command doesn't fail without good reason.
 
 **Searching**
-- Given a parsed query of any depth, a search lists exactly the accessions that aren't deleted and
-  for which three-valued logic says true, from the bitmaps that the catalog leads to. Each of them
-  satisfies the query whatever its missing calls turn out to be. A search never writes.
-- For `has`, that goes by the program's own test of whether a call has an allele. The order of the
-  call's alleles never changes that test's answer.
+- A search lists exactly the accessions that aren't deleted and for which the stored calls make the
+  query true, by three-valued logic, at any depth. Each of them satisfies the query whatever its
+  missing calls turn out to be. A half-read call such as `158/?` counts as known, and not as missing.
+- The order of a call's alleles never changes what `has` finds. That `has` splits a call and matches
+  an allele correctly is only tested.
+- A search never writes.
 
 **Loading and deleting**
-- Once a parsed batch has been added, each call in the new catalog's pages is the batch's last for
-  that accession and marker, or else is as it was. With `--keep-known`, missing results are left out
-  of that. This supposes that no two accessions had the same name, and enrolling is proved to keep
-  that so.
-- With `--keep-known`, every call that was known is still known once the batch has been added.
-- Each of a batch's names gets its own number, and is live. Other accessions keep their names, and
-  none is deleted or comes back. Enrolling refuses a batch just when it names a deleted accession.
-- A deletion takes just the accessions that it names out of the live bitmap. It's refused just when
-  one of them was never loaded.
-- Every commit's catalog leads to the names, the live bitmap and the calls that it was given.
-- Bitmaps and names read back from their pages as they were written. The catalog and the header
-  decode as they were encoded.
+- A load sets each call to the batch's last result for that accession and marker, and leaves every
+  other call as it was. With `--keep-known`, it's the last known result. This supposes that no two
+  accessions have the same name, and a load is proved to keep that so.
+- With `--keep-known`, no known call becomes unknown.
+- A load adds the accessions that are new, and refuses a batch that names a deleted one. It never
+  renames or deletes an accession, or brings one back.
+- A deletion removes just the accessions that it names. It's refused if one was never loaded.
+- The names, deletions and calls that a commit is given are those that its catalog leads to, and
+  they read back from their pages as they were written. The catalog and the header decode as they
+  were encoded.
 
 **Previewing**
 - A preview changes no file, and opens none to write.
-- Each call that it counts as added, confirmed, changed, blanked, kept or still missing is just
-  that, by the rule that a load is proved to follow, and by the bitmaps that the catalog leads to.
-  That it counts each pair once, under the right accession, is only tested.
+- When it calls a result added, confirmed, changed, blanked, kept or still missing, that's what a
+  load would do to the stored call. That it counts each one once, under the right accession, is only
+  tested.
 
 **Committing**
-- Apart from the header, no command overwrites or cuts off a page that the catalog which it read
-  refers to, or that the catalog itself was read from.
+- Apart from the header, no command overwrites or cuts off a page of the catalog that it read, or a
+  page that this catalog leads to.
 - Neither a commit nor recovery writes a copy of the header until its own earlier writes have been
-  synced. A commit's header is newer than the one that was read, and no whole copy was newer than
-  that.
-- Recovery only writes headers that lead to the state that was read, and mends the other copy before
-  it touches the one that it read. If that copy was torn or out of date, it first gets an older
-  generation, so that it can't pass for the good one before it has been synced.
+  synced. A commit's header is newer than each whole copy that the command found.
+- Recovery only writes headers that lead to the state that it read. It mends the spare copy before
+  it touches the one in use. A spare that's torn or out of date first gets an older generation, so
+  that it can't pass for the good copy before it has been synced.
 - A command commits at most once, and only reports `saved` after its commit has synced both copies.
-- A command takes a lock before it reads a page, and an exclusive one before it changes a page.
+- A command locks the store before it reads a page, and takes an exclusive lock before it changes one.
 
 **A damaged header**
-- Unless both copies of the header were whole, a command has written the warning before it reads any
-  other page, changes the file or prints an answer.
+- If a command finds a damaged copy of the header, it reads no further, changes nothing and prints
+  no answer until it has written the warning.
 
 ## What's only tested
 - Parsing batches and queries, refusing joined and cut-off batches, dropping the spaces around
@@ -197,8 +197,8 @@ The proofs about stored data suppose that the disk gives back what was written.
   names, and their order.
 - That a damaged copy of the header doesn't pass for a whole one. Also that its warning comes just
   once, changes no output or exit code, and isn't given for a copy that's mended or only older.
-- The few lines in src/store.stet that pass a change from one proved step to the next, and keeping
-  the catalog's bytes in a chain of pages.
+- The few lines that pass a command's options and its change from one proved step to the next. Also
+  that a commit's header leads to its new catalog, and that the next command reads that catalog back.
 - That the rules for committing add up to crash safety. Simulations give the whole command a kill, a
   power cut and a disk error at each write and sync, and a second during recovery, on a store in
   which the names, the catalog and each bitmap take several pages. The pager alone gets runs of up

@@ -55,3 +55,61 @@ Each of these was seen. They follow the written rules, or no rule covers them, b
    `not m1 has a` lists every carrier of `A`, with no warning.
 8. **`init` on a path that's taken exits with 3.** NOTES.md calls that a refusal, for which README.md
    gives 1. A test expects the 3, which a script could take for a damaged store.
+
+## 2027-01-07, at f037d92
+Two bugs were found: a wait that needn't end, and a small slip in a message. No search gave an
+answer that breaks the written rules, and no saved batch was lost.
+
+### What was tried
+All of it was on the built program, and where the review above didn't look.
+- A load or a deletion among searches that keep coming, and copies of the store made during loads.
+- A failed, interrupted or empty read, and a failed lock, stat, truncate or close, in each command
+  but `init`. A limit on file size at 120 points in a load, and running out of memory.
+- Signals while a batch arrives, non-blocking input and output, and a socket that's reset.
+- Names that look like options, arguments that aren't UTF-8, and a folder, pipe or device as the
+  store. Batches with 50,000 columns, or with an unclosed quote before 20 million rows.
+- A store that ages through 3,000 small loads, which stayed small. Damage to two pages at once.
+- README.md's figures for time and memory, which held, except that 400 accessions at 50,000 markers
+  took 11 s listed by accession, and 4 s listed by marker. On a million accessions with 1,000
+  variants, a query of 500 comparisons took 15 s.
+
+### Bug: a load or a deletion waits for as long as searches keep coming
+- **Input:** a million accessions, each with one of 1,000 pairs such as `152/210` at marker `s`.
+  Three scripts each run `search bank.db 's has 152'` over and over, at 0.2 s a search. Meanwhile,
+  load a batch of one row.
+- **Right answer:** `saved` within a second or so, once the searches that were running have ended.
+  NOTES.md has a load wait to have the store alone, but not behind every search that starts later.
+- **What it did:** it was still waiting after 180 s, while some 3,000 later searches ran. It was saved
+  0.2 s after the scripts were stopped. A deletion does the same on README.md's million accessions
+  at 20 markers. With `m1=A and not m2=T`, it waited 12 s behind three scripts, 16 s behind four,
+  and over 200 s behind eight. Its one message advises ending "the run that has it", though no
+  search took long, and talks of WASI and of removing a `.saving~` file, which don't apply.
+
+### Bug, minor: a preview and its load can name different damage
+- **Input:** load the rows `P1,m2,A` and `P1,m1,A`, in that order, into a new store. Flip a bit in
+  each of pages 2 and 3. Then preview that batch, and load it.
+- **Right answer:** the same message from both, by rule 10, and since NOTES.md says that a preview
+  reports the damage that the load would meet.
+- **What it did:** the preview said `page 3 is missing or fails its checksum`, and the load said
+  `page 2`. Both exited with 3.
+
+### For the owner to decide
+As above, each of these was seen, and breaks no written rule.
+
+9. **`N/A` carries allele A.** `NA` is missing, but `N/A` and a spreadsheet's `#N/A` are known calls
+   unless they're given to `--missing`. So `m1 has A` lists those samples as carriers, and
+   `not m1 has T` lists them too, with no warning. Should both always be missing?
+10. **A backup that's made during loads is usually damaged.** README.md says to keep backups, but not
+    how. While small loads kept coming, 38 of 40 copies made by `gzip -c` failed `check`, and nothing
+    showed it until then. Should there be a command for it, or advice on making and checking one?
+11. **A header copy that the disk can't read stops the store.** With an I/O error on page 0 alone, or
+    on page 1 alone, `search`, `check` and `delete` exit with 3, though the other copy is whole. That's
+    how a bad sector shows. Should it count as one damaged copy?
+12. **A damaged marker can't be loaded again.** After one flipped bit in a bitmap, even the lab file
+    with all of that marker's calls fails to load. The message gives a page and not the marker, and
+    no command exports the rest. Is a backup, or a new store, meant to be the only way out?
+13. **Putting calls back also undoes later corrections.** Save a `--list`, load the retest that changes
+    PI1 from `A` to `T`, and then correct PI1 to `C`. Loading the list makes it `A` with no warning,
+    though its `becomes` column says `T`. Should a call that has changed since be left, or warned of?
+14. **An accent can be written two ways,** which is like 5. With `Maíz 1` deleted, a batch that spells
+    it with a combining accent (U+0301) loads, and searches list a name that looks the same.

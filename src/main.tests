@@ -132,6 +132,22 @@ test "an allele that no stored call has gets one warning for each marker" with s
   })
 }
 
+const unread_batch = """
+  accession,marker,call
+  P1,m1,A/T\nP2,m1,A/A\nP3,m1,A/?\nP4,m1,?/?\nP5,m1,A/\nP6,m1,NA/NA
+
+  """
+
+test "a sample with an unread allele isn't known to lack anything" with scenarios {
+  with_store(() => {
+    expect run_command("load db -", unread_batch) == printed("saved: 6 results for 6 accessions\n")
+    expect run_command(each("search db 'not m1 has T'", "search db m1!=A/T")) == printed("P2\n")
+    expect run_command("search db 'm1 has A or not m1 has A'") == printed("P1\nP2\nP3\nP5\n")
+    expect run_command("search db m1=A/?")
+      == failed(1, "query, column 4: A/? is a half-read call, and not a variant")
+  })
+}
+
 test "a request that's refused changes nothing" with scenarios {
   with_store(() => {
     expect run_command("delete db q").exit_code == 0

@@ -8,23 +8,43 @@ type Marker = m | n
 type Allele = a | c | g
 
 // These are in byte order, as a preview lists them.
-table Variant | written: Str | alleles: [Allele] {
-  a           | "a"          | [:a]
-  a_c         | "a/c"        | [:a, :c]
-  c           | "c"          | [:c]
-  c_a         | "c/a"        | [:c, :a]
-  g_g_c       | "g/g/c"      | [:g, :g, :c]
+table Variant | written: Str | alleles: [Allele] | is_half_read: Bool {
+  dot_c       | ". / c"      | [:c]              | true
+  a           | "a"          | [:a]              | false
+  a_blank     | "a/"         | [:a]              | true
+  a_query     | "a/?"        | [:a]              | true
+  a_c         | "a/c"        | [:a, :c]          | false
+  c           | "c"          | [:c]              | false
+  c_a         | "c/a"        | [:c, :a]          | false
+  g_na_a      | "g/NA/a"     | [:g, :a]          | true
+  g_g_c       | "g/g/c"      | [:g, :g, :c]      | false
+}
+
+type Whole = Variant where not it.is_half_read
+
+// The ways to write a missing call.
+table Missing | written: Str {
+  blank       | ""
+  dot         | "."
+  slash       | "/"
+  queries     | "?/?"
+  mixed       | "NA / ./"
 }
 
 type Expression =
-  | equals(Marker, Variant)
-  | lacks(Marker, Variant)
+  | equals(Marker, Whole)
+  | lacks(Marker, Whole)
   | has(Marker, Allele)
   | negation(Expression)
   | both(Expression, Expression)
   | either(Expression, Expression)
 
-data Line { accession: Accession, marker: Marker, call: Variant? }
+data Line { accession: Accession, marker: Marker, call: Variant?, if_missing: Missing }
+
+fn Line.counts_as_missing(self, keep_known: Bool) -> Bool {
+  call = @call else return true
+  keep_known and call.is_half_read
+}
 
 type Step = load(List<Line>, keep_known: Bool) | delete(Accession) | load_flawed(List<Line>, Flaw)
 
@@ -49,11 +69,11 @@ fn Model.value(self, accession: Accession, expression: Expression) -> Int {
   match expression {
     :equals(marker, variant) => {
       call = @latest_call(accession, marker) else return 1
-      if call == variant { 2 } else { 0 }
+      if call.is_half_read { 1 } else if call == variant { 2 } else { 0 }
     }
     :has(marker, allele) => {
       call = @latest_call(accession, marker) else return 1
-      if call.alleles.has(allele) { 2 } else { 0 }
+      if call.alleles.has(allele) { 2 } else if call.is_half_read { 1 } else { 0 }
     }
     :lacks(marker, variant) => 2 - @value(accession, :equals(marker, variant))
     :negation(inner) => 2 - @value(accession, inner)
@@ -79,7 +99,9 @@ fn Model.apply(edit self, step: Step) -> Bool {
         _ = @markers.push_unique(line.marker)
       }
 
-      @history.extend(lines.filter(line => line.call is not none or not keep_known))
+      @history.extend(
+        lines.filter(line => not keep_known or not line.counts_as_missing(keep_known))
+      )
     }
     :delete(accession) => {
       if not @loaded.has(accession) { return false }
@@ -106,7 +128,9 @@ fn written(expression: Expression, binding: Int = 0) -> Text {
   if own < binding { "({text})" } else { text }
 }
 
-fn Line.text(self) -> Text { "{@accession.name},{@marker.name},{@call?.written else ""}" }
+fn Line.text(self) -> Text {
+  "{@accession.name},{@marker.name},{@call?.written else @if_missing.written}"
+}
 
 fn load(rows: [Text], ending: Str = "\n", keep_known: Bool = false) -> Int {
   lines = rows.map(row => "\n{row}").join("")
@@ -168,18 +192,18 @@ fn Pair.effect(self) -> Str {
   if @has_known_result { "confirmed" } else { "kept" }
 }
 
-fn pairs_in(lines: [Line], before: Model, after: Model) -> List<Pair> {
+fn pairs_in(round: Round, before: Model, after: Model) -> List<Pair> {
   var pairs = List<Pair>()
   for accession in after.loaded {
     for marker in Marker.all {
-      own = lines.filter(line => line.accession == accession and line.marker == marker)
+      own = round.lines.filter(line => line.accession == accession and line.marker == marker)
       if own.is_empty() { continue }
       pairs.push(Pair {
         accession,
         marker,
         before: before.call(accession, marker),
         after: after.call(accession, marker),
-        has_known_result: own.any(line => line.call is not none),
+        has_known_result: own.any(line => not line.counts_as_missing(round.keep_known)),
       })
     }
   }
@@ -192,8 +216,9 @@ fn counted(count: Int, noun: Str) -> Text {
 }
 
 // The model previews a batch by loading it, and comparing the two states.
-fn expected_summary(lines: [Line], before: Model, after: Model) -> Text {
-  pairs = pairs_in(lines, before, after)
+fn expected_summary(round: Round, before: Model, after: Model) -> Text {
+  lines = round.lines
+  pairs = pairs_in(round, before, after)
   named = Accession.all.count(accession => lines.any(line => line.accession == accession))
   calls = ["added", "confirmed", "changed", "blanked", "kept", "still missing"].map(
     effect => "{pairs.count(pair => pair.effect() == effect)} {effect}"
@@ -224,9 +249,9 @@ fn expected_summary(lines: [Line], before: Model, after: Model) -> Text {
   text
 }
 
-fn expected_list(lines: [Line], before: Model, after: Model) -> Text {
+fn expected_list(round: Round, before: Model, after: Model) -> Text {
   var text = "accession,marker,call,becomes\n"
-  for pair in pairs_in(lines, before, after) {
+  for pair in pairs_in(round, before, after) {
     if pair.before is some(call) and pair.after != call {
       text.add(
         "{pair.accession.name},{pair.marker.name},{call.written},{pair.after?.written else ""}\n"
@@ -239,9 +264,11 @@ fn expected_list(lines: [Line], before: Model, after: Model) -> Text {
 
 fn expect_calls_of(model: Model) {
   for marker in model.markers {
-    for variant in Variant.all {
-      asked = Expression.equals(marker, variant)
-      expect run_command("search db {written(asked)}").stdout == model.search(asked)
+    variants = Variant.all.filter(variant => not variant.is_half_read)
+    questions = variants.map(variant => Expression.equals(marker, variant))
+      + Allele.all.map(allele => Expression.has(marker, allele))
+    for asked in questions {
+      expect run_command("search db '{written(asked)}'").stdout == model.search(asked)
     }
   }
 }
@@ -261,8 +288,8 @@ fn preview_and_load(edit model: Model, round: Round) {
   before = copy model
   if model.apply(:load(lines, keep_known)) {
     expect [summary, list, loaded].all(each => each.exit_code == 0 and each.stderr == "")
-    expect summary.stdout == expected_summary(lines, before, model)
-    expect list.stdout == expected_list(lines, before, model)
+    expect summary.stdout == expected_summary(round, before, model)
+    expect list.stdout == expected_list(round, before, model)
   } else {
     expect loaded.exit_code == 1 and loaded.stdout == "" and summary == loaded and list == loaded
   }

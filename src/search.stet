@@ -1,4 +1,5 @@
 // Answers a query in three-valued logic, for 64 accessions at a time.
+import ./batch { name_in }
 import ./bitmap { Bitmap, has_bit }
 import ./column { Column }
 import ./query { Comparison, Query }
@@ -209,30 +210,48 @@ pub fn matching(query: Query, columns: Columns, live: Bitmap) -> Bitmap {
   Bitmap { words }
 }
 
+spec fn lists_allele(call: Str, name: Str) -> Bool {
+  any allele in call.split('/').remaining() { name_in(allele) == name }
+}
+
 // What the query would say of a sample whose real variant at every marker is given.
 spec fn really_holds(query: Query, at: Size, real: Map<Text, Text>) -> Bool {
   decreases at
 
   if at >= query.steps.size { return false }
   match query.steps[at] {
-    :comparison(comparison) =>
-      real.get(comparison.marker) is some(carried) and comparison.holds_for(carried)
+    :comparison(Comparison { marker, relation, name }) => real.get(marker) is some(carried)
+      and if relation is :has { lists_allele(carried, name) } else { carried == name }
     :negation(operand) => not really_holds(query, operand, real)
     :both(left, right) => really_holds(query, left, real) and really_holds(query, right, real)
     :either(left, right) => really_holds(query, left, real) or really_holds(query, right, real)
   }
 }
 
-// `real` agrees with each call that's known, and may have anything where a call is missing.
+spec fn tells_nothing(allele: Str) -> Bool { name_in(allele) is "" | "?" | "NA" | "." }
+
+// Whether a sample that really has `carried` could have been given this call.
+spec fn could_be_called(carried: Str, call: Str) -> Bool {
+  alleles = call.split('/').remaining()
+  if every allele in alleles { not tells_nothing(allele) } { return carried == call }
+  every allele in alleles {
+    tells_nothing(allele) or lists_allele(carried, name_in(allele))
+  }
+}
+
+// `real` agrees with all that was read, and may have anything where a call or an allele wasn't.
 spec fn fits_the_calls(real: Map<Text, Text>, columns: Columns, accession: Size) -> Bool {
   every marker, column in columns {
-    every variant, carriers in column.variants {
-      if carriers.has(accession) { real.get(marker) is some(carried) and carried == variant }
+    every call, carriers in column.variants {
+      if carriers.has(accession) {
+        real.get(marker) is some(carried) and could_be_called(carried, call)
+      }
     }
   }
 }
 
-// Whatever its missing calls turn out to be, a sample that's found really does satisfy the query.
+// Whatever its missing calls and unread alleles turn out to be, a sample that's found really does
+// satisfy the query.
 pub proof fn no_sample_is_found_by_a_guess(
   query: Query,
   columns: Columns,

@@ -1,10 +1,7 @@
 # Notes
 
 ## Open questions
-- **Is a half-read call, such as `A/?`, `A/NA` or `A/`, known to lack T?** Here it is, so
-  `not m1 has T` finds it, as `m1!=A/T` does. Only a whole call can be missing, and even `?/?` is a
-  known one unless it's loaded with `--missing`. If a lab writes such calls, it may be better for
-  `has` to be unknown for every allele but those that were read.
+None.
 
 ## Rules that must always hold
 1. A search for samples that lack a variant finds only those known to have a different one. A
@@ -25,15 +22,18 @@
 10. A preview reports exactly what a load of that batch, with those options, would do to that store.
     It refuses just the batches that the load would, with the same message and exit code.
 11. A preview never changes a byte of the store.
-12. With `--keep-known`, no known call becomes unknown.
+12. With `--keep-known`, no known call becomes unknown, even in part.
 13. The order of a call's alleles never changes what `has` finds.
 14. A query that was accepted before there was `has` keeps its answer, and `has` works on the stores
-    from then without loading them again.
+    from then without loading them again. The exception is that rule 15 holds on those stores too,
+    and that a query which names a missing or half-read call is refused.
+15. Every sample that a search lists satisfies the query, whatever its missing calls and unread
+    alleles turn out to be.
 
 ## Other rules that a user would notice
 - An accession that was never tested at a marker is unknown there, like one whose call is missing.
-- Without `--keep-known`, a later missing call replaces a known one, so a failed retest makes the
-  call unknown.
+- Without `--keep-known`, a later missing or half-read call replaces a known one, so a failed retest
+  makes the call unknown.
 - `m=A or not m=A` is unknown for a missing call. But `m=A or n=B` finds a sample that's known to
   have `n=B`, whatever happened at `m`.
 - A marker with many thousands of variants needn't be fast.
@@ -42,7 +42,10 @@
   query's keywords and a batch's headings may be in any case.
 - Except to `has`, a call is one opaque name, so `A/T` differs from `A`, and from `T/A`.
 - `has` splits a call at each `/`, and drops the same spaces around an allele as around a name. An
-  allele matches whole and in the same case. For a missing call, `has` is unknown.
+  allele matches whole and in the same case, and so do the unread ones. For a missing call, `has` is
+  unknown.
+- A missing call that an earlier version stored as a variant, such as `?/?`, is missing to a preview
+  too. So a result for it is added or still missing, and isn't in the list.
 - `has` is a keyword only straight after a marker, so a name that's `has` needs no quotes.
 - A batch's columns may be in any order, and others are ignored. One bad line refuses the batch.
 - A second header row is any later row with `accession`, `marker` and `call` all among its cells,
@@ -52,8 +55,9 @@
 - A batch's first bad line is the one that's reported. A last line that lacks its line break, in a
   batch given as `-`, is reported as cut off whatever else is wrong with it. A CR alone isn't one.
 - Within a batch, the last result for an accession and a marker counts. With `--keep-known` it's the
-  last known one, and if there's none, the stored call stays. A missing result still adds its
-  accession and marker, counts in the `saved` line, and is refused for a deleted accession.
+  last whole one, and if there's none, the stored call stays, even a half-read or missing one. A
+  missing result still adds its accession and marker, counts in the `saved` line, and is refused for
+  a deleted accession.
 - A batch that's refused for deleted accessions gets one message for each, in the order that it
   first names them.
 - A preview counts each pair of accession and marker once, by the result that counts. A variant is
@@ -64,11 +68,11 @@
   just the cells that have a comma or a quote, and ends its lines with LF.
 - A preview reports the damage that the load would meet, so not a bad page at another marker, unless
   the file has been cut short of it.
-- A query is refused if it names a marker that no batch had, a variant or an allele that's `?` or
-  `NA`, or an allele with a `/` in it, even in quotes.
+- A query is refused if it names a marker that no batch had, an unread allele, a missing or
+  half-read call, or an allele with a `/` in it, even in quotes.
 - A variant or an allele that no stored call at its marker has gets a warning, and the search goes
   ahead. Each warning comes once, in the query's order, and `m=C or m has C` gets one of each kind.
-  A deleted accession's call still counts as stored.
+  A deleted accession's call still counts as stored, and so does a half-read one.
 - A search lists accessions in the order that they were first loaded. Finding none exits with 0.
 - Deleting a name that was never loaded refuses the whole command. Deleting one twice is harmless.
 - A deleted accession's name and calls are hidden, but stay in the file.

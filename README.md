@@ -24,16 +24,23 @@ ok: 2 accessions, 1 deleted, 2 markers
 ```
 
 **A batch** is CSV with the columns `accession`, `marker` and `call`. A later result replaces an
-earlier one, which is how to correct it. A blank, `?` or `NA` is a missing call. If your lab writes
-something else, pass it as in `--missing=./.`, or it will be taken for a variant. A batch with a
-second header row is refused, so load each lab file by itself, and don't join them.
+earlier one, which is how to correct it. A batch with a second header row is refused, so load each
+lab file by itself, and don't join them.
+
+**A call** lists its alleles, separated by `/`. An allele that's blank, `?`, `NA` or `.` is unread.
+A call with only unread alleles, like `?` or `./.`, is missing. One with both kinds, like `A/?`, is
+half-read. If your lab writes something else for a missing call, pass it as in `--missing=--`, or it
+will be taken for a variant. That option matches only whole calls, so with `--missing=0`, the calls
+`A/0` and `0/0` are still ordinary ones, and are known to lack T.
 
 A batch given as `-` is refused unless its last line ends with a line break, since its sender may
 have died partway. A batch given by its name needs none, as some spreadsheets write none. So a cut
 at the end of a line, or anywhere in a named batch, can't be seen, and what's there is saved.
 
-**A retest can fail.** With `load --keep-known`, a missing result replaces nothing. The batch's last
-known result for an accession and a marker counts, and if there's none, the stored call stays.
+**A retest can fail.** With `load --keep-known`, a half-read result counts as a missing one, and a
+missing result replaces nothing. The batch's last known result for an accession and a marker counts,
+and if there's none, the stored call stays. Otherwise, a half-read result is stored and previewed
+like any variant.
 
 **A preview** takes the same batch and options as a load, and says what that load would do. It
 refuses what the load would, and never changes the store, which may be read-only.
@@ -79,16 +86,17 @@ PI4
 ```
 
 What the batch added stays: its new accessions, markers and calls, like PI4's here. Load the list
-without `--missing`, since every call in it was stored as a variant.
+without `--missing` or `--keep-known`, since every call in it was stored as a variant, and some may
+be half-read.
 
 **A query** combines `marker=variant`, `marker!=variant` and `marker has allele` with `not`, `and`
 and `or`, which bind in that order, and with parentheses to any depth. Put a name in double quotes
 if it has a space or one of `()=!"`, or is `not`, and double any quote inside it. A search lists the
 accessions for which the query is known to be true, by SQL's three-valued logic.
 
-**To find the carriers of an allele,** use `has`. A call's alleles are separated by `/`, and spaces
-around them don't count. An allele matches whole and in the same case, so `152/158` doesn't have
-`15`. To `=`, `!=` and a preview, a call is one name, so `152/158` differs from `158/152`.
+**To find the carriers of an allele,** use `has`. Spaces around an allele don't count. It matches
+whole and in the same case, so `152/158` doesn't have `15`. To `=`, `!=` and a preview, a call is
+one name, so `152/158` differs from `158/152`.
 
 ```console
 $ printf 'accession,marker,call\nPI1,ssr,152/158\nPI3,ssr,160/152\nPI4,ssr,158\nPI5,ssr,\n' > ssr.csv
@@ -103,8 +111,9 @@ $ ./seedbits search bank.db 'not ssr has 152'
 PI4
 ```
 
-PI5's call is missing, so it isn't known to lack 152. Only a whole call can be missing: `158/?` is a
-known call, and `not ssr has 152` would find it.
+PI5's call is missing, so it isn't known to lack 152. Nor would a half-read `158/?` be. For that,
+`has 158` is true, any other `has` is unknown, and so are `=` and `!=`. A query that names an unread
+allele, or a missing or half-read call, is refused.
 
 **The exit code** is 1 for a request that's refused and changes nothing, 2 for a wrong command line,
 and 3 if a file or standard output can't be read or written, or the store is damaged. It's 141 if
@@ -148,7 +157,7 @@ and so is crash safety as a whole. So is that a command doesn't fail without goo
 **Searching**
 - A search lists exactly the accessions that aren't deleted and for which the stored calls make the
   query true, by three-valued logic, at any depth. Each of them satisfies the query whatever its
-  missing calls turn out to be. A half-read call such as `158/?` counts as known, and not as missing.
+  missing calls and unread alleles turn out to be, whichever version stored them.
 - The order of a call's alleles never changes what `has` finds. That `has` splits a call and matches
   an allele correctly is only tested.
 - A search never writes.
@@ -157,7 +166,8 @@ and so is crash safety as a whole. So is that a command doesn't fail without goo
 - A load sets each call to the batch's last result for that accession and marker, and leaves every
   other call as it was. With `--keep-known`, it's the last known result. This supposes that no two
   accessions have the same name, and a load is proved to keep that so.
-- With `--keep-known`, no known call becomes unknown.
+- With `--keep-known`, no known call becomes unknown, even in part. It stays as it is, or gives way
+  to one whose alleles were all read.
 - A load adds the accessions that are new, and refuses a batch that names a deleted one. It never
   renames or deletes an accession, or brings one back.
 - A deletion removes just the accessions that it names. It's refused if one was never loaded.
@@ -190,8 +200,9 @@ and so is crash safety as a whole. So is that a command doesn't fail without goo
 - Parsing batches and queries, refusing joined and cut-off batches, dropping the spaces around
   names, printing, and the counts that commands report. The whole command is compared with a slow
   model.
-- That `has` splits a call just at `/`, and matches an allele whole and in the same case. Also the
-  warning for a variant or an allele that no call has.
+- That `has` splits a call just at `/`, and matches an allele whole and in the same case, and that
+  no other allele is taken for an unread one. Also the warning for a variant or an allele that no
+  call has.
 - The rest of a preview: its totals, new names and variants, `differs` lines and list, that the list
   puts calls back, and that it refuses what a load does. Also which deleted accessions a refusal
   names, and their order.

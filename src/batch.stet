@@ -2,9 +2,7 @@
 import csv
 import system
 import unicode
-
-// Calls that always mean that the test came back missing.
-pub const missing_calls: List<Text> = ["", "?", "NA"]
+import ./calls { reading_of }
 
 pub const byte_order_mark = "\u{feff}"
 
@@ -107,10 +105,18 @@ pub fn Results.that_count(self, keep_known: Bool) -> Map<u32, u32?> {
   calls
 }
 
-pub data Batch {
-  accessions: Names = Names {},
-  markers: Map<Text, Results> = Map(),
-  keep_known: Bool = false,  // A missing result replaces no call.
+pub type Batch {
+  pub readonly accessions: Names = Names {},
+  pub readonly markers: Map<Text, Results> = Map(),
+  pub readonly keep_known: Bool = false,  // A missing result replaces no call.
+}
+  // With `keep_known`, a half-read result counts as a missing one.
+  claim if @keep_known {
+    every _, results in @markers { results.are_whole() }
+  }
+
+pub spec fn Results.are_whole(self) -> Bool {
+  every variant in @variants.list { reading_of(variant) is :whole }
 }
 
 pub spec fn Batch.leaves_with(self, number: Int?, marker: Text, variant: Text, had: Bool) -> Bool {
@@ -125,6 +131,8 @@ spec fn Results.variant_left(self, count: Int, number: Int?, before: Text) -> Te
   claim every had: Bool {
     if had or result != before { @first_leave_with(count, number, result, had, true) }
   }
+
+  claim result == before or @variants.list.has(result)
 
   row = @rows.get(count - 1) else return before
   if number == Int(row.accession) and row.call is some(call) { return @variants.list[call] }
@@ -158,7 +166,7 @@ pub unique type Reader {
 pub fn Reader.new(also_missing: [Text] = [], keep_known: Bool = false) -> Reader {
   var rows = csv.line_reader(',')
   rows.max_row_bytes = system.no_limit
-  missing = missing_calls + also_missing.map(call => Text(name_in(call)))
+  missing = also_missing.map(call => Text(name_in(call)))
   Reader { rows, missing, batch: Batch { keep_known } }
 }
 
@@ -230,14 +238,31 @@ fn Batch.add_row(edit self, cells: [Text], heading: Heading, missing: [Text], li
   check_name(marker, "marker", line)
   edit results = @markers.get_or_insert_by(marker, () => Results {})
 
-  variant = name_in(cells[heading.call])
-  is_missing = missing.any(spelling => spelling == variant)
-  results.add(accession, if is_missing { none } else { variant }, line)
+  call = name_in(cells[heading.call])
+  is_missing = call.is_empty() or missing.any(spelling => spelling == call)
+  results.add(accession, if is_missing { none } else { call }, @keep_known, line)
 }
 
-inline fn Results.add(edit self, accession: u32, variant: Str?, line: Int) {
-  call = variant.map(name => @variants.number_for(name, "call", line))
+inline fn Results.add(edit self, accession: u32, written: Str?, keep_known: Bool, line: Int) {
+  call = if written is some(name) {
+    @variants.number_for_call(name, keep_known, line)
+  } else {
+    none
+  }
+
   @rows.push(Result { accession, call })
+}
+
+// Returns none if the call counts as a missing result.
+fn Names.number_for_call(edit self, call: Str, keep_known: Bool, line: Int) -> u32? {
+  if @find(call) is some(number) { return number }
+
+  check_name(call, "call", line)
+  match reading_of(call) {
+    :missing => none
+    :half_read if keep_known => none
+    :half_read | :whole => @number_for(call, "call", line)
+  }
 }
 
 fn Names.number_for(edit self, name: Str, column: Str, line: Int) -> u32 {

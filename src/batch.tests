@@ -28,8 +28,13 @@ test "a spreadsheet's export is read" {
 }
 
 test "a missing call is never taken for a variant" {
-  expect read_back("{header}p,m,{each("", " ", "?", "NA", " NA")}") == "p/m/-"
+  expect read_back("{header}p,m,{each("", " ", "?", "NA", " NA", ".", "?/?", "NA / .")}") == "p/m/-"
   expect read_back("{header}p,m,./.\nq,m,N", also_missing: ["./."]) == "p/m/- q/m/N"
+}
+
+test "a lab's word for missing only matches a whole call" {
+  expect read_back("{header}p,m,0\nq,m,A/0\nr,m,0/0", also_missing: ["0"])
+    == "p/m/- q/m/A/0 r/m/0/0"
 }
 
 test "a lab's word for missing is read like any name: without its spaces, but in its case" {
@@ -46,6 +51,7 @@ test "a mistake is reported with its line" {
   expect read_back("{header}p,,A") == "2: the marker is blank"
   expect read_back("{header}\"p\nq\",m,A") == "2: the accession has a control character"
   expect read_back("{header}p,m,A\u{1b}") == "2: the call has a control character"
+  expect read_back("{header}p,m,?\t/?") == "2: the call has a control character"
   expect read_back("{header}p,m,\"A") == "2: a quote isn't closed"
 }
 

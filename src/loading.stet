@@ -1,5 +1,6 @@
 // Adds a batch's accessions and calls to a store, as part of a transaction.
 import ./batch { Batch, Results }
+import ./calls { reading_of }
 import ./column { Column }
 import ./contents { Catalog, StoredColumn, has_stored_call }
 import ./pager { Pages, Transaction, file_has }
@@ -25,13 +26,17 @@ pub fn add_batch(
     }
   }
 
-  // With `keep_known`, no known call becomes unknown.
+  // With `keep_known`, no known call becomes unknown, even in part: it stays, or gives way to a
+  // whole one.
   claim every pages: Pages, accession: Size, marker: Text, variant: Text {
     if succeeds
         and file_has(pages)
         and batch.keep_known
         and (old catalog).has_call(pages, accession, marker, variant) {
-      any left: Text { catalog.has_call(pages, accession, marker, left) }
+      any left: Text {
+        catalog.has_call(pages, accession, marker, left)
+          and (left == variant or reading_of(left) is :whole)
+      }
     }
   }
 
@@ -70,6 +75,7 @@ pub fn add_batch(
         and (old catalog).has_call(pages, accession, marker, variant) {
       left = batch.variant_left(numbers.find(accession), marker, variant)
       catalog.has_call(pages, accession, marker, left)
+        and (left == variant or reading_of(left) is :whole)
     }
   }
 }

@@ -24,13 +24,13 @@ type Command =
   | check(store: cli.File)  // look for damage, and say what the store holds
 
 data Load {
-  missing: List<Text>,  // a call that means missing, besides a blank, ? and NA
-  keep_known: Bool,     // don't let a missing result replace a known call
+  missing: List<Text>,  // a call that means missing, besides the usual ones, like ? and NA
+  keep_known: Bool,     // don't let a missing or half-read result replace a call
 }
 
 data Preview {
-  missing: List<Text>,  // a call that means missing, besides a blank, ? and NA
-  keep_known: Bool,     // don't let a missing result replace a known call
+  missing: List<Text>,  // a call that means missing, besides the usual ones, like ? and NA
+  keep_known: Bool,     // don't let a missing or half-read result replace a call
   list: Bool,           // print just the calls that would be changed or blanked, as CSV
 }
 

@@ -148,6 +148,19 @@ test "a sample with an unread allele isn't known to lack anything" with scenario
   })
 }
 
+test "a half-read result replaces a call, but not with --keep-known" with scenarios {
+  with_store(() => {
+    input = "accession,marker,call\np,m,G/?\nq,m,C\nq,m,G/?\nr,m,G/?\n"
+    expect run_command("load db - --keep-known", input).exit_code == 0
+    expect run_command("search db 'm=A or m=C'") == printed("p\nq\n")
+    expect run_command("search db 'm has G'")
+      == CommandResult { stderr: "seedbits: warning: no call at m has G\n" }
+
+    expect run_command("load db -", input).exit_code == 0
+    expect run_command("search db 'm has G'") == printed("p\nq\nr\n")
+  })
+}
+
 test "a request that's refused changes nothing" with scenarios {
   with_store(() => {
     expect run_command("delete db q").exit_code == 0

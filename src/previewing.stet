@@ -1,6 +1,7 @@
 // Works out what loading a batch would do to a store.
 import ./batch { Batch, Results }
 import ./bitmap { Bitmap }
+import ./calls { reading_of }
 import ./column { Column }
 import ./contents { Catalog }
 import ./pager { Pager, Pages, file_has }
@@ -46,11 +47,14 @@ pub data Preview {
 
 // Only one marker's bitmaps are in memory at a time.
 pub fn preview_batch(batch: Batch, saved: Pager, catalog: Catalog, take roster: Roster) -> Preview {
-  // Each marker's results are compared with the calls that the file has for it.
+  // Each marker's results are compared with the calls that the file has for it. An earlier version
+  // may have stored a missing one.
   claim before Preview.add_marker(_, _, marker, column, _) {
     every pages: Pages, accession: Size, variant: Text {
       if file_has(pages) {
-        column.has(accession, variant) == catalog.has_call(pages, accession, marker, variant)
+        column.has(accession, variant)
+          == (catalog.has_call(pages, accession, marker, variant)
+            and reading_of(variant) is not :missing)
       }
     }
   }
@@ -69,6 +73,7 @@ pub fn preview_batch(batch: Batch, saved: Pager, catalog: Catalog, take roster: 
     var column = Column {}
     if catalog.markers.get(marker) is some(stored) {
       column = contents.read_column(saved, stored)
+      column.variants.retain((call, _) => reading_of(call) is not :missing)
     } else {
       preview.new_markers += 1
     }

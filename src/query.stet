@@ -8,6 +8,7 @@
 // depth.
 import scan { Scanner }
 import ./batch
+import ./calls { reading_of }
 
 // How a call is compared with a name, and the words that messages have for that.
 pub table Relation | verb: Str | object: Str {
@@ -17,7 +18,9 @@ pub table Relation | verb: Str | object: Str {
 
 // A question about the call at one marker.
 pub data Comparison { marker: Text, relation: Relation, name: Text }
+  where reading_of(name) is :whole
 
+// Whether the call shows that the comparison is true. Only a whole call can show that it's false.
 pub fn Comparison.holds_for(self, call: Str) -> Bool {
   match @relation {
     :equals => call == @name
@@ -28,6 +31,7 @@ pub fn Comparison.holds_for(self, call: Str) -> Bool {
 pub proof fn the_order_of_alleles_is_ignored(comparison: Comparison, call: Str, reordered: Str) {
   require comparison.relation is :has
   require is_permutation(call.split('/').remaining(), reordered.split('/').remaining())
+  claim reading_of(call) == reading_of(reordered)
   claim comparison.holds_for(call) == comparison.holds_for(reordered)
 }
 
@@ -109,8 +113,9 @@ fn read_object(edit input: Scanner, relation: Relation) -> Text {
   name = read_name(edit input, relation.object)
 
   // A search for `m=NA` would find nothing, which would read as "no call is missing".
-  if batch.missing_calls.has(name) {
-    fail input.error_at(start, "{name} is a missing call, and not {relation.object}")
+  reading = reading_of(name)
+  if reading is not :whole {
+    fail input.error_at(start, "{name} is a {reading.label} call, and not {relation.object}")
   }
 
   if relation is :has and name.has('/') {

@@ -51,6 +51,15 @@ test "a missing call isn't something to compare with" {
   expect parsed("a != ?") == "6: ? is a missing call, and not a variant"
 }
 
+test "nor is an unread allele, or a call that has one" {
+  expect parsed("a=?/?") == "3: ?/? is a missing call, and not a variant"
+  expect parsed("a!=.") == "4: . is a missing call, and not a variant"
+  expect parsed("a has .") == "7: . is a missing call, and not an allele"
+  expect parsed("a has /") == "7: / is a missing call, and not an allele"
+  expect parsed(`a!=". / T"`) == "4: . / T is a half-read call, and not a variant"
+  expect parsed("a has A/") == "7: A/ is a half-read call, and not an allele"
+}
+
 test "has stands wherever = may, in either case" {
   expect parsed("a has 1 or not b HAS 2 and (c Has 3)") == "(a[1] | (~b[2] & c[3]))"
   expect parsed(`"ssr 2"has" 152 ""bp"" "`) == `ssr 2[152 "bp"]`
@@ -68,7 +77,7 @@ test "an allele is refused as a variant is, and for a slash" {
   expect parsed(`a has " "`) == "10: expected an allele"
   expect parsed(`a has " NA"`) == "7: NA is a missing call, and not an allele"
   expect parsed("a has ?") == "7: ? is a missing call, and not an allele"
-  expect parsed("a has {each("A/T", `"A / T"`, "A/", "/")}")
+  expect parsed("a has {each("A/T", `"A / T"`)}")
     == "7: an allele can't have a / in it, so ask for each one by itself"
 }
 

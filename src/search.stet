@@ -1,6 +1,7 @@
 // Answers a query in three-valued logic, for 64 accessions at a time.
 import ./batch { name_in }
 import ./bitmap { Bitmap, has_bit }
+import ./calls { reading_of }
 import ./column { Column }
 import ./query { Comparison, Query }
 
@@ -14,9 +15,13 @@ spec fn call_satisfies(column: Column, comparison: Comparison, accession: Size) 
   any call, carriers in column.variants { carriers.has(accession) and comparison.holds_for(call) }
 }
 
+spec fn is_call_whole(column: Column, accession: Size) -> Bool {
+  any call, carriers in column.variants { carriers.has(accession) and reading_of(call) is :whole }
+}
+
 pub spec fn truth_of_call(column: Column, comparison: Comparison, accession: Size) -> Truth {
   if call_satisfies(column, comparison, accession) { return :yes }
-  if any _, carriers in column.variants { carriers.has(accession) } { :no } else { :unknown }
+  if is_call_whole(column, accession) { :no } else { :unknown }
 }
 
 // The meaning of the step at `at`, which is Kleene's logic.
@@ -61,44 +66,85 @@ fn satisfying(column: Column, comparison: Comparison) -> Bitmap {
   found
 }
 
-// The carriers for each `has` in a query. The store has no bitmap for an allele, so they're
-// gathered before the search, which would otherwise split each call again for every word.
-type Alleles = Map<Comparison, Bitmap>
+// Returns the accessions whose call is neither missing nor half-read.
+fn wholly_read(column: Column) -> Bitmap {
+  claim every accession: Size { result.has(accession) == is_call_whole(column, accession) }
 
-spec fn is_gathered(alleles: Alleles, column: Column, comparison: Comparison) -> Bool {
-  alleles.get(comparison) is some(carriers) and every accession: Size {
+  var found = Bitmap {}
+  for call, carriers in column.variants {
+    if reading_of(call) is :whole { found.add_all(carriers) }
+  }
+
+  found
+}
+
+// The bitmaps that a query needs and the store doesn't have. They're gathered before the search,
+// which would otherwise split each call again for every word.
+data Gathered {
+  carriers: Map<Comparison, Bitmap>,  // for each `has`
+  wholly_read: Map<Text, Bitmap>,     // for each marker
+}
+
+spec fn has_carriers(
+  found: Map<Comparison, Bitmap>,
+  column: Column,
+  comparison: Comparison,
+) -> Bool {
+  found.get(comparison) is some(carriers) and every accession: Size {
     carriers.has(accession) == call_satisfies(column, comparison, accession)
   }
 }
 
-spec fn are_gathered(alleles: Alleles, query: Query, columns: Columns) -> Bool {
+spec fn has_wholly_read(found: Map<Text, Bitmap>, column: Column, marker: Text) -> Bool {
+  found.get(marker) is some(whole)
+    and every accession: Size { whole.has(accession) == is_call_whole(column, accession) }
+}
+
+spec fn Gathered.is_enough_for(self, column: Column, comparison: Comparison) -> Bool {
+  has_wholly_read(@wholly_read, column, comparison.marker)
+    and (comparison.relation is :equals or has_carriers(@carriers, column, comparison))
+}
+
+spec fn Gathered.is_complete(self, query: Query, columns: Columns) -> Bool {
   every step in query.steps {
-    if step is :comparison(comparison)
-        and comparison.relation is :has
-        and columns.get(comparison.marker) is some(column) {
-      is_gathered(alleles, column, comparison)
+    if step is :comparison(comparison) and columns.get(comparison.marker) is some(column) {
+      @is_enough_for(column, comparison)
     }
   }
 }
 
-fn gather_alleles(query: Query, columns: Columns) -> Alleles {
-  claim are_gathered(result, query, columns)
+fn gather_carriers(query: Query, columns: Columns) -> Map<Comparison, Bitmap> {
+  claim every step in query.steps {
+    if step is :comparison(comparison)
+        and comparison.relation is :has
+        and columns.get(comparison.marker) is some(column) {
+      has_carriers(result, column, comparison)
+    }
+  }
 
-  var alleles = Alleles()
+  var found = Map<Comparison, Bitmap>()
   for step in query.steps {
     invariant every asked: Comparison {
-      if alleles.has(asked) and columns.get(asked.marker) is some(calls) {
-        is_gathered(alleles, calls, asked)
+      if found.has(asked) and columns.get(asked.marker) is some(calls) {
+        has_carriers(found, calls, asked)
       }
     }
 
     :comparison(comparison) = step else continue
-    if comparison.relation is :equals or alleles.has(comparison) { continue }
+    if comparison.relation is :equals or found.has(comparison) { continue }
     column = columns.get(comparison.marker) else continue
-    alleles[comparison] = satisfying(column, comparison)
+    found[comparison] = satisfying(column, comparison)
   }
 
-  alleles
+  found
+}
+
+fn gather_wholly_read(columns: Columns) -> Map<Text, Bitmap> {
+  claim every marker, column in columns { has_wholly_read(result, column, marker) }
+
+  var found = Map<Text, Bitmap>()
+  for marker, column in columns { found[marker] = wholly_read(column) }
+  found
 }
 
 // The position of a word in a bitmap.
@@ -112,29 +158,18 @@ spec fn Truths.says(self, bit: bitmap.Bit, expected: Truth) -> Bool {
   has_bit(@yes, bit) == (expected is :yes) and has_bit(@no, bit) == (expected is :no)
 }
 
-fn compare(column: Column, comparison: Comparison, alleles: Alleles, index: WordIndex) -> Truths {
-  proved require comparison.relation is :equals or is_gathered(alleles, column, comparison)
+fn compare(column: Column, comparison: Comparison, gathered: Gathered, index: WordIndex) -> Truths {
+  proved require gathered.is_enough_for(column, comparison)
   claim every bit in 0..64 {
     result.says(bit, truth_of_call(column, comparison, 64 * index + bit))
   }
 
   yes = match comparison.relation {
     :equals => column.variants.get(comparison.name)?.word(index) else 0
-    :has => alleles[comparison].word(index)
+    :has => gathered.carriers[comparison].word(index)
   }
 
-  var called: u64 = 0
-  for _, carriers in column.variants {
-    invariant every bit in 0..64 {
-      has_bit(called, bit) == any name, done in column.variants {
-        not _rest.has(name) and has_bit(done.word(index), bit)
-      }
-    }
-
-    called |= carriers.word(index)
-  }
-
-  Truths { yes, no: called & ~yes }
+  Truths { yes, no: gathered.wholly_read[comparison.marker].word(index) & ~yes }
 }
 
 spec fn are_right(results: [Truths], query: Query, columns: Columns, index: WordIndex) -> Bool {
@@ -148,11 +183,11 @@ fn evaluate_step(
   query: Query,
   earlier: [Truths],
   columns: Columns,
-  alleles: Alleles,
+  gathered: Gathered,
   index: WordIndex,
 ) -> Truths {
   proved require earlier.size < query.steps.size and are_right(earlier, query, columns, index)
-  proved require are_gathered(alleles, query, columns)
+  proved require gathered.is_complete(query, columns)
   claim every bit in 0..64 {
     result.says(bit, truth(query, earlier.size, columns, 64 * index + bit))
   }
@@ -160,7 +195,7 @@ fn evaluate_step(
   match query.steps[earlier.size] {
     :comparison(comparison) => {
       column = columns.get(comparison.marker) else return Truths { yes: 0, no: 0 }
-      compare(column, comparison, alleles, index)
+      compare(column, comparison, gathered, index)
     }
     :negation(operand) => Truths { yes: earlier[operand].no, no: earlier[operand].yes }
     :both(left, right) => Truths {
@@ -175,8 +210,8 @@ fn evaluate_step(
 }
 
 // Returns the truths of the whole query, for the accessions in word `index` of the bitmaps.
-fn evaluate(query: Query, columns: Columns, alleles: Alleles, index: WordIndex) -> Truths {
-  proved require are_gathered(alleles, query, columns)
+fn evaluate(query: Query, columns: Columns, gathered: Gathered, index: WordIndex) -> Truths {
+  proved require gathered.is_complete(query, columns)
   claim every bit in 0..64 {
     result.says(bit, truth(query, query.steps.size - 1, columns, 64 * index + bit))
   }
@@ -188,7 +223,7 @@ fn evaluate(query: Query, columns: Columns, alleles: Alleles, index: WordIndex) 
     // A step's operands come before it, so they're already right.
     invariant are_right(results, query, columns, index)
 
-    results.push(evaluate_step(query, results, columns, alleles, index))
+    results.push(evaluate_step(query, results, columns, gathered, index))
   }
 
   results[results.size - 1]
@@ -201,10 +236,14 @@ pub fn matching(query: Query, columns: Columns, live: Bitmap) -> Bitmap {
       == (live.has(accession) and truth(query, query.steps.size - 1, columns, accession) is :yes)
   }
 
-  alleles = gather_alleles(query, columns)
+  gathered = Gathered {
+    carriers: gather_carriers(query, columns),
+    wholly_read: gather_wholly_read(columns),
+  }
+
   var words = List<u64>()
   for index, word in live.words {
-    words.push(word & evaluate(query, columns, alleles, index).yes)
+    words.push(word & evaluate(query, columns, gathered, index).yes)
   }
 
   Bitmap { words }

@@ -3,9 +3,11 @@ import codec
 import scan
 import system { FakeDisk }
 import ./blob { Blob }
+import ./column { Column }
 import ./contents
 import ./helpers { parse_batch }
 import ./layout
+import ./previewing { Effect }
 import ./query
 
 with Fs, Disk, FileInfo, FileControl = FakeDisk.new()
@@ -168,4 +170,29 @@ test "a store that an earlier version saved is still read, and can be added to" 
 
   load_rows("r,m,T\nt,m,T")
   expect found("m!=A") == "q r t"
+}
+
+// Earlier versions stored any call but a blank, ? or NA. The accessions are called 0, 1 and so on.
+fn create_earlier_store(calls: [Text]) {
+  pager.create("store")
+  load_rows(List.filled_by(calls.size, number => "{number},m,\n").join(""))
+  change("store", (edit catalog, edit _roster, edit transaction) => {
+    var column = Column {}
+    for number, call in calls { column.record(number, call) }
+    catalog.markers["m"] = contents.write_column(column, Map(), edit transaction)
+  })
+}
+
+test "an earlier version's unread alleles are unknown, without being loaded again" {
+  create_earlier_store(["A/T", "A/A", "A/?", "?/?", "A/", "NA/NA", ". / T", "."])
+  expect found(each("not m has T", "m!=A/T")) == "1"
+  expect found("m has T") == "0 6"
+  expect found("m has A or not m has A") == "0 1 2 4"
+}
+
+test "a preview takes a missing call that an earlier version stored for a missing one" {
+  create_earlier_store(List.filled(2, Text(each("?/?", "."))))
+  outcome = preview("store", parse_batch("accession,marker,call\n0,m,A\n1,m,"))
+  expect outcome.calls[Int(Effect.added)] == 1 and outcome.calls[Int(Effect.still_missing)] == 1
+  expect outcome.replacements.is_empty()
 }

@@ -1,0 +1,10 @@
+test "an allele that's blank, ?, NA or . is unread, whatever spaces are around it" {
+  unread = each("", " ", "?", "NA", ".", " ?", "\u{a0}NA\u{2003}")
+  expect reading_of(each("{unread}", "{unread}/{unread}", "?/{unread}/.")) is :missing
+  expect reading_of(each("A/{unread}", "{unread}/A", "A/{unread}/T")) is :half_read
+}
+
+test "any other allele was read" {
+  allele = each("A", "N", "na", "NAN", "??", "..", "-", "0", "1.5", "A?", "A|?")
+  expect reading_of(each("{allele}", "T/{allele}")) is :whole
+}

@@ -148,6 +148,33 @@ test "a sample with an unread allele isn't known to lack anything" with scenario
   })
 }
 
+test "N/A is a missing call, and not a carrier of A" with scenarios {
+  with_store(() => {
+    input =
+      unread_batch + "P7,m1,N/A\nP8,m1,#N/A\nP9,m1,. / T\nP10,m1,A/N\nP11,m1,n/a\nP12,m1,G/G\n"
+    expect run_command("load db -", input) == printed("saved: 12 results for 12 accessions\n")
+    expect run_command("search db 'not m1 has T'") == printed("P2\nP10\nP12\n")
+    expect run_command("search db 'm1 has A or not m1 has A'")
+      == printed("P1\nP2\nP3\nP5\nP10\nP12\n")
+    expect run_command("search db m1!=A/A") == printed("P1\nP10\nP12\n")
+    expect run_command("search db m1!=N/A")
+      == failed(1, "query, column 5: N/A is a missing call, and not a variant")
+
+    write_file(
+      "retest.csv",
+      "accession,marker,call\nP1,m1,A/?\nP2,m1,./.\nP3,m1,A/T\nP4,m1,A/?\nP7,m1,G/G\n"
+        + "P12,m1,N/A\nP10,m1,A/N\n",
+    )
+    expect run_command("preview db retest.csv --keep-known") == printed("""
+      would save: 7 results for 7 accessions
+      new: 0 accessions, 0 markers
+      calls: 1 added, 1 confirmed, 1 changed, 0 blanked, 3 kept, 1 still missing
+      differs at 1 of 1 marker: P3
+
+      """)
+  })
+}
+
 test "a half-read result replaces a call, but not with --keep-known" with scenarios {
   with_store(() => {
     input = "accession,marker,call\np,m,G/?\nq,m,C\nq,m,G/?\nr,m,G/?\n"

@@ -29,6 +29,9 @@ table Missing | written: Str {
   slash       | "/"
   queries     | "?/?"
   mixed       | "NA / ./"
+  capitals    | "N/A"
+  small       | " n/a "
+  spreadsheet | "#N/A"
 }
 
 type Expression =

@@ -271,6 +271,8 @@ spec fn tells_nothing(allele: Str) -> Bool { name_in(allele) is "" | "?" | "NA" 
 
 // Whether a sample that really has `carried` could have been given this call.
 spec fn could_be_called(carried: Str, call: Str) -> Bool {
+  if call is "N/A" | "n/a" | "#N/A" { return true }
+
   alleles = call.split('/').remaining()
   if every allele in alleles { not tells_nothing(allele) } { return carried == call }
   every allele in alleles {

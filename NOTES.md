@@ -23,7 +23,8 @@ None.
     It refuses just the batches that the load would, with the same message and exit code.
 11. A preview never changes a byte of the store.
 12. With `--keep-known`, no known call becomes unknown, even in part.
-13. The order of a call's alleles never changes what `has` finds.
+13. The order of a call's alleles never changes what `has` finds. `N/A`, `n/a` and `#N/A` are
+    missing calls, and not lists of alleles.
 14. A query that was accepted before there was `has` keeps its answer, and `has` works on the stores
     from then without loading them again. The exception is that rule 15 holds on those stores too,
     and that a query which names a missing or half-read call is refused.

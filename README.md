@@ -29,9 +29,12 @@ lab file by itself, and don't join them.
 
 **A call** lists its alleles, separated by `/`. An allele that's blank, `?`, `NA` or `.` is unread.
 A call with only unread alleles, like `?` or `./.`, is missing. One with both kinds, like `A/?`, is
-half-read. If your lab writes something else for a missing call, pass it as in `--missing=--`, or it
-will be taken for a variant. That option matches only whole calls, so with `--missing=0`, the calls
-`A/0` and `0/0` are still ordinary ones, and are known to lack T.
+half-read. Exactly `N/A`, `n/a` and `#N/A` are always missing too. They aren't lists of alleles, so
+the rule that their order doesn't matter to `has` doesn't cover them, and `A/N` is an ordinary call.
+
+If your lab writes something else for a missing call, pass it as in `--missing=--`, or it will be
+taken for a variant. That option matches only whole calls, so with `--missing=0`, the calls `A/0`
+and `0/0` are still ordinary ones, and count as known to lack T.
 
 A batch given as `-` is refused unless its last line ends with a line break, since its sender may
 have died partway. A batch given by its name needs none, as some spreadsheets write none. So a cut
@@ -158,8 +161,8 @@ and so is crash safety as a whole. So is that a command doesn't fail without goo
 - A search lists exactly the accessions that aren't deleted and for which the stored calls make the
   query true, by three-valued logic, at any depth. Each of them satisfies the query whatever its
   missing calls and unread alleles turn out to be, whichever version stored them.
-- The order of a call's alleles never changes what `has` finds. That `has` splits a call and matches
-  an allele correctly is only tested.
+- The order of a call's alleles never changes what `has` finds, unless one order spells `N/A`,
+  `n/a` or `#N/A`. That `has` splits a call and matches an allele correctly is only tested.
 - A search never writes.
 
 **Loading and deleting**

@@ -8,3 +8,8 @@ test "any other allele was read" {
   allele = each("A", "N", "na", "NAN", "??", "..", "-", "0", "1.5", "A?", "A|?")
   expect reading_of(each("{allele}", "T/{allele}")) is :whole
 }
+
+test "exactly N/A, n/a and #N/A are missing calls, and not lists of alleles" {
+  expect reading_of(each("N/A", "n/a", "#N/A")) is :missing
+  expect reading_of(each("A/N", "N/a", "#n/a", "N / A", "N/A/T", "#N")) is :whole
+}

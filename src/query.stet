@@ -8,7 +8,7 @@
 // depth.
 import scan { Scanner }
 import ./batch
-import ./calls { reading_of }
+import ./calls { is_not_available, reading_of }
 
 // How a call is compared with a name, and the words that messages have for that.
 pub table Relation | verb: Str | object: Str {
@@ -24,12 +24,14 @@ pub data Comparison { marker: Text, relation: Relation, name: Text }
 pub fn Comparison.holds_for(self, call: Str) -> Bool {
   match @relation {
     :equals => call == @name
-    :has => call.split('/').any(allele => batch.name_in(allele) == @name)
+    :has =>
+      not is_not_available(call) and call.split('/').any(allele => batch.name_in(allele) == @name)
   }
 }
 
 pub proof fn the_order_of_alleles_is_ignored(comparison: Comparison, call: Str, reordered: Str) {
   require comparison.relation is :has
+  require not is_not_available(call), not is_not_available(reordered)
   require is_permutation(call.split('/').remaining(), reordered.split('/').remaining())
   claim reading_of(call) == reading_of(reordered)
   claim comparison.holds_for(call) == comparison.holds_for(reordered)

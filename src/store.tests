@@ -190,8 +190,14 @@ test "an earlier version's unread alleles are unknown, without being loaded agai
   expect found("m has A or not m has A") == "0 1 2 4"
 }
 
+test "an earlier version's N/A carries no allele" {
+  create_earlier_store(["N/A", "n/a", "#N/A", "A/N"])
+  expect found(each("m has A", "not m has T", "m!=T", "m has N or m has a or m has #N")) == "3"
+  expect find("store", query.parse("m has a")).unseen.size == 1
+}
+
 test "a preview takes a missing call that an earlier version stored for a missing one" {
-  create_earlier_store(List.filled(2, Text(each("?/?", "."))))
+  create_earlier_store(List.filled(2, Text(each("?/?", ".", "N/A"))))
   outcome = preview("store", parse_batch("accession,marker,call\n0,m,A\n1,m,"))
   expect outcome.calls[Int(Effect.added)] == 1 and outcome.calls[Int(Effect.still_missing)] == 1
   expect outcome.replacements.is_empty()

@@ -233,6 +233,18 @@ test "two lab files that were joined are refused at the second header" with scen
   })
 }
 
+const open_quote = "a quote isn't closed on its line, and a cell can't have a line break"
+
+test "ditto marks don't hide a result" with scenarios {
+  with_store(() => {
+    before = read_file_bytes("db")
+    write_file("ditto.csv", "accession,marker,call,note\nP1,m1,T,retest\nP2,m1,T,\"\nP3,m1,T,\"\n")
+    expect run_command("{each("load", "preview")} db ditto.csv")
+      == failed(1, "line 3: {open_quote}")
+    expect read_file_bytes("db") == before
+  })
+}
+
 fn cut_off(line: Int) -> CommandResult {
   failed(1, "line {line}: there's no line break at its end, so the batch may have been cut off")
 }

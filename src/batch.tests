@@ -121,3 +121,28 @@ test "any two files that were joined are refused at the second's header" {
   ]
   expect read_back("{each(headers)}{each(headers)}").starts_with("2: ")
 }
+
+table Note | text: Str {
+  nothing  | ""
+  plain    | "retest"
+  quoted   | `"a, ""b"""`
+  ditto    | `"`
+  opening  | `"see`
+  closing  | `above"`
+}
+
+test "each line is its own result, or else the first that isn't one by itself is reported" {
+  noted_header = "note,accession,marker,call,remark\n"
+  ending = each("\n", "\r\n")
+  first = "{each(Note.all).text},p,m,A,{each(Note.all).text}{ending}"
+  last = "{each(Note.all).text},q,m,T,{each(Note.all).text}{ending}"
+  lines: List<Text> = [first, ",r,m,G,{ending}", last]
+
+  found = read_back(noted_header + lines.join(""))
+  alone = lines.map(line => read_back(noted_header + line))
+  if alone.find_where(outcome => outcome.starts_with("2: ")) is some(bad) {
+    expect found == "{bad + 2}: {alone[bad].trim_prefix("2: ")}"
+  } else {
+    expect found == "p/m/A r/m/G q/m/T"
+  }
+}

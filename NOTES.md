@@ -30,6 +30,7 @@ None.
     and that a query which names a missing or half-read call is refused.
 15. Every sample that a search lists satisfies the query, whatever its missing calls and unread
     alleles turn out to be.
+16. Every result line of a saved batch was read as its own result.
 
 ## Other rules that a user would notice
 - An accession that was never tested at a marker is unknown there, like one whose call is missing.
@@ -54,7 +55,9 @@ None.
   of the row, are disregarded. A row with only one or two of those words is a result.
   A list from `preview --list` is refused for such a header row like any other batch.
 - A batch's first bad line is the one that's reported. A last line that lacks its line break, in a
-  batch given as `-`, is reported as cut off whatever else is wrong with it. A CR alone isn't one.
+  batch given as `-`, is reported as cut off whatever else is wrong with it.
+- A CR alone isn't a line break. So it doesn't end a batch, and an ignored cell may have one in
+  quotes.
 - Within a batch, the last result for an accession and a marker counts. With `--keep-known` it's the
   last whole one, and if there's none, the stored call stays, even a half-read or missing one. A
   missing result still adds its accession and marker, counts in the `saved` line, and is refused for

@@ -25,7 +25,9 @@ ok: 2 accessions, 1 deleted, 2 markers
 
 **A batch** is CSV with the columns `accession`, `marker` and `call`. A later result replaces an
 earlier one, which is how to correct it. A batch with a second header row is refused, so load each
-lab file by itself, and don't join them.
+lab file by itself, and don't join them. No cell may have a line break in it, not even a heading or
+a note in a column that's ignored, since that can't be told from ditto marks (`"`) in two rows. The
+message gives the line where the cell begins.
 
 **A call** lists its alleles, separated by `/`. An allele that's blank, `?`, `NA` or `.` is unread.
 A call with only unread alleles, like `?` or `./.`, is missing. One with both kinds, like `A/?`, is
@@ -200,9 +202,9 @@ and so is crash safety as a whole. So is that a command doesn't fail without goo
   no answer until it has written the warning.
 
 ## What's only tested
-- Parsing batches and queries, refusing joined and cut-off batches, dropping the spaces around
-  names, printing, and the counts that commands report. The whole command is compared with a slow
-  model.
+- Parsing batches and queries, reading each line as its own result, refusing joined and cut-off
+  batches, dropping the spaces around names, printing, and the counts that commands report. The
+  whole command is compared with a slow model.
 - That `has` splits a call just at `/`, and matches an allele whole and in the same case, and that
   no other allele is taken for an unread one. Also the warning for a variant or an allele that no
   call has.

@@ -170,10 +170,14 @@ pub fn Reader.new(also_missing: [Text] = [], keep_known: Bool = false) -> Reader
   Reader { rows, missing, batch: Batch { keep_known } }
 }
 
-pub fn Reader.add_line(edit self, line: [u8]) { @handle(@rows.add_line(line)) }
+pub fn Reader.add_line(edit self, line: [u8]) {
+  @handle(@rows.add_line(line))
+
+  // A row ends with its line, since a cell of two lines can't be told from two rows' ditto marks.
+  if @rows.is_mid_row() { @handle(@rows.end()) }
+}
 
 pub fn Reader.finish(take self) -> Batch {
-  @handle(@rows.end())
   if @heading is none { fail BadLine { line: 1, problem: "there's no header row" } }
 
   @batch
@@ -182,6 +186,10 @@ pub fn Reader.finish(take self) -> Batch {
 fn Reader.handle(edit self, outcome: csv.LineResult) {
   match outcome {
     :need_input => {}
+    :invalid(:unclosed_quote) => {
+      problem = "a quote isn't closed on its line, and a cell can't have a line break"
+      fail BadLine { line: @rows.error_line(), problem }
+    }
     :invalid(kind) => fail BadLine { line: @rows.error_line(), problem: "{kind.message()}" }
     :row => if @heading is some(heading) {
       @batch.add_row(@rows.row, heading, @missing, @rows.line)

@@ -1,4 +1,4 @@
-import ./helpers { parse_batch }
+import ./helpers { open_quote, parse_batch }
 
 // Returns each result as accession/marker/call, or else where and why the batch was refused.
 fn read_back(text: Str, also_missing: [Text] = []) -> Text {
@@ -23,7 +23,7 @@ test "results are grouped by marker, and keep their order" {
 }
 
 test "a spreadsheet's export is read" {
-  text = "\u{feff}Call,Note, Accession ,MARKER\r\n\r\nA/T,\"two\nlines\",\"PI 1, b\u{a0}\", m\r\n"
+  text = "\u{feff}Call,Note, Accession ,MARKER\r\n\r\nA/T,\"a \"\"b\"\"\",\"PI 1, b\u{a0}\", m\r\n"
   expect read_back(text) == "PI 1, b/m/A/T"
 }
 
@@ -49,10 +49,19 @@ test "a mistake is reported with its line" {
   expect read_back("{header}p,m,A,T") == "2: expected 3 cells, but there are 4"
   expect read_back("{header} ,m,A") == "2: the accession is blank"
   expect read_back("{header}p,,A") == "2: the marker is blank"
-  expect read_back("{header}\"p\nq\",m,A") == "2: the accession has a control character"
+  expect read_back("{header}\"p\rq\",m,A") == "2: the accession has a control character"
   expect read_back("{header}p,m,A\u{1b}") == "2: the call has a control character"
   expect read_back("{header}p,m,?\t/?") == "2: the call has a control character"
-  expect read_back("{header}p,m,\"A") == "2: a quote isn't closed"
+  expect read_back("{header}p,m,\"A") == "2: {open_quote}"
+}
+
+test "a line break in any cell is refused, at the line where that cell begins" {
+  cut = each("\n", "\r\n", "\n\n")
+  expect read_back("accession,marker,call,\"lab{cut}note\"\np,m,A,\n") == "1: {open_quote}"
+  expect read_back("accession,marker,\"call{cut}\"\np,m,A\n") == "1: {open_quote}"
+  expect read_back("{header}\n\"p{cut}q\",m,A\n") == "3: {open_quote}"
+  expect read_back("{header}p,m,\"A{cut}\"\n") == "2: {open_quote}"
+  expect read_back("accession,marker,call,note\np,m,A,\"two{cut}lines\"\n") == "2: {open_quote}"
 }
 
 test "a row with only one or two of the headings is a result" {
@@ -99,8 +108,8 @@ fn Cell.written(self) -> Text {
 test "a later row is refused just when it has all three headings, however they're written" (
   cells: [Cell; 5],
 ) {
-  // The first result takes two lines, so the drawn row is on line 4.
-  first_file = "note,accession,plate,marker,call\n\"two\nlines\",p,7,m,A\n"
+  // A blank line is counted, so the drawn row is on line 4.
+  first_file = "note,accession,plate,marker,call\n\n\"one, two\",p,7,m,A\n"
 
   // A quote after a byte order mark isn't CSV, so that row is refused whatever it has.
   mark = if cells[0].is_quoted { "" } else { each("", "\u{feff}") }

@@ -3,7 +3,7 @@ import server/scenarios {
   CommandResult, check_all_or_nothing, check_concurrent, read_file_bytes, run_command,
   start_command, write_file,
 }
-import ./helpers { header_warning }
+import ./helpers { header_warning, open_quote }
 
 const first_batch = "accession,marker,call\np,m,A\nq,m,T\nr,m,\np,n,G\nq,n,?\nr,n,C\n"
 
@@ -233,8 +233,6 @@ test "two lab files that were joined are refused at the second header" with scen
   })
 }
 
-const open_quote = "a quote isn't closed on its line, and a cell can't have a line break"
-
 test "ditto marks don't hide a result" with scenarios {
   with_store(() => {
     before = read_file_bytes("db")
@@ -258,9 +256,9 @@ test "a piped batch that's cut off in its last call is refused" with scenarios {
   })
 }
 
-// Each row has a call of A/T, and a note that may take two lines.
-const whole_batch = "\u{feff}note,accession,marker,call\r\n"
-  + "é,p,k,A/T\n\n\"two\nlines\",q,k,\"A/T\"\r\n,r,k,A/T\r\n"
+// Each row has a call of A/T, and a note that may be quoted.
+const whole_batch =
+  "\u{feff}note,accession,marker,call\r\n" + "é,p,k,A/T\n\n\"one, two\",q,k,\"A/T\"\r\n,r,k,A/T\r\n"
 
 test "wherever a piped batch is cut, only whole results are saved" with scenarios {
   with_store(() => {
@@ -270,8 +268,6 @@ test "wherever a piped batch is cut, only whole results are saved" with scenario
     breaks = input.count(byte => byte == '\n')
     if not input.ends_with("\n") {
       expect outcome == cut_off(breaks + 1)
-    } else if input.ends_with("two\n") {
-      expect outcome == failed(1, "line 4: a quote isn't closed")
     } else {
       expect outcome.exit_code == 0
       if breaks > 1 { expect run_command("search db k!=A/T") == printed("") }

@@ -36,6 +36,8 @@ echo s | diff - out
 # The sender dies in the middle of A/T.
 printf 'accession,marker,call\np,m,T\nr,m,A' | expect_exit 1 "$PROGRAM" load db -
 expect_text err "line 3: there's no line break"
+printf 'accession,marker,call\np,m,T\nr,m,A' | expect_exit 1 "$PROGRAM" load db /dev/stdin
+expect_text err "line 3: there's no line break"
 
 # The longest argument that Linux allows is 128 KiB.
 deep=$(awk 'BEGIN { for (i = 0; i < 25001; i++) { l = l "not("; r = r ")" }; print l "m=A" r }')

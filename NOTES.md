@@ -55,7 +55,7 @@ None.
   of the row, are disregarded. A row with only one or two of those words is a result.
   A list from `preview --list` is refused for such a header row like any other batch.
 - A batch's first bad line is the one that's reported. A last line that lacks its line break, in a
-  batch given as `-`, is reported as cut off whatever else is wrong with it.
+  batch that needs one, is reported as cut off whatever else is wrong with it.
 - A CR alone isn't a line break. So it doesn't end a batch, and an ignored cell may have one in
   quotes.
 - Within a batch, the last result for an accession and a marker counts. With `--keep-known` it's the

@@ -38,9 +38,10 @@ If your lab writes something else for a missing call, pass it as in `--missing=-
 taken for a variant. That option matches only whole calls, so with `--missing=0`, the calls `A/0`
 and `0/0` are still ordinary ones, and count as known to lack T.
 
-A batch given as `-` is refused unless its last line ends with a line break, since its sender may
-have died partway. A batch given by its name needs none, as some spreadsheets write none. So a cut
-at the end of a line, or anywhere in a named batch, can't be seen, and what's there is saved.
+A batch that's given as `-`, or isn't an ordinary file, like `<(sender)` or a piped `/dev/stdin`, is
+refused unless its last line ends with a line break, since its sender may have died partway. An
+ordinary file that's given by its name needs none, as some spreadsheets write none. So a cut at the
+end of a line, or anywhere in such a file, can't be seen, and what's there is saved.
 
 **A retest can fail.** With `load --keep-known`, a half-read result counts as a missing one, and a
 missing result replaces nothing. The batch's last known result for an accession and a marker counts,

@@ -48,9 +48,11 @@ const refused: u8 = 1
 const file_trouble: u8 = 3
 
 fn read_batch(file: cli.FileOrDash, options: Load) -> Batch {
-  // A pipe looks finished even if its sender died. But some spreadsheets write no last line break.
-  needs_last_break = file.path() is none
   var input = io.reader_or_stdin(file.path()), lines = streams.LineReader.new(system.no_limit)
+
+  // A pipe looks finished even if its sender died. But some spreadsheets write no last line break,
+  // so an ordinary file that's given by its name needs none. No other kind of file has a size.
+  needs_last_break = file.path() is none or input.size() is none
   var reader = batch.Reader(options.missing, options.keep_known)
   while lines.next(() => input.next()) catch streams.LineTooLong(_) { panic("there's no limit") } {
     if needs_last_break and not lines.line_with_ending().ends_with("\n") {

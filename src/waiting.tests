@@ -1,0 +1,94 @@
+// Starts several commands, one after another, while something else has the store.
+import server/scenarios {
+  CommandResult, HostProcess, main_host, read_file_bytes, run_command, start_command, write_file,
+}
+import tasks
+import ./main
+import ./pager
+
+table Command | arguments: Str        | writes: Bool {
+  search      | "search db m=A"       | false
+  preview     | "preview db swap.csv" | false
+  check       | "check db"            | false
+  swap        | "load db swap.csv"    | true
+  put_back    | "load db first.csv"   | true
+  delete      | "delete db q"         | true
+}
+
+fn with_store(scene: fn()) {
+  files = [
+    ("first.csv", "accession,marker,call\np,m,A\nq,m,T\nr,m,A\n".bytes),
+    ("swap.csv", "accession,marker,call\np,m,T\nq,m,A\n".bytes),
+  ]
+  scenarios.run(main.main, autostart: false, files: files, () => {
+    expect run_command("init db").exit_code == 0
+    expect run_command("load db first.csv").exit_code == 0
+    scene()
+  })
+}
+
+fn while_in_use(is_writing: Bool, scene: fn()) {
+  main_host().run_function(() => {
+    _held = if is_writing { pager.open_to_write("db") } else { pager.open("db") }
+    scene()
+  })
+}
+
+fn outcome_of(process: HostProcess) -> CommandResult {
+  exit_code = process.wait_for_exit(1s) else panic("the command is still waiting")
+  CommandResult { exit_code, stdout: process.stdout(), stderr: process.stderr() }
+}
+
+data Arrival { command: Command, is_killed: Bool }
+
+test "commands get the store in the order that they came, and those that only read share it" (
+  is_writing: Bool,
+  arrivals: [Arrival; 6],
+) with scenarios {
+  with_store(() => {
+    before = read_file_bytes("db") else panic("there's a store")
+    var survivors = List<(Command, HostProcess)>()
+    while_in_use(is_writing, () => {
+      var victims = List<HostProcess>()
+      for arrival in arrivals {
+        process = start_command(arrival.command.arguments)
+        _ = tasks.sleep(100ms)
+        if arrival.is_killed {
+          victims.push(process)
+        } else {
+          survivors.push((arrival.command, process))
+        }
+      }
+
+      for victim in victims { victim.signal(:kill) }
+      _ = tasks.sleep(200ms)
+
+      var must_wait = is_writing
+      for (command, process) in survivors {
+        must_wait = must_wait or command.writes
+        expect (process.exit_code() is none) == must_wait
+      }
+    })
+
+    outcomes = survivors.map(((_, process)) => outcome_of(process))
+    write_file("db", before)
+    expect outcomes == survivors.map(((command, _)) => run_command(command.arguments))
+  })
+}
+
+test "a command that waits for long just says that the store is in use" with scenarios {
+  with_store(() => {
+    commands = [Command.check, :swap, :search]
+    var processes = List<HostProcess>()
+    while_in_use(true, () => {
+      for command in commands { processes.push(start_command(command.arguments)) }
+      _ = tasks.sleep(25s)
+    })
+
+    for process in processes {
+      outcome = outcome_of(process)
+      expect outcome.exit_code == 0
+      expect outcome.stderr == "seedbits: waiting, as other commands are using the store\n"
+    }
+  })
+}

@@ -1,7 +1,10 @@
 # Notes
 
 ## Open questions
-None.
+- **Is a store ever kept on a Mac, or on a network disk such as NFS?** Here it's taken to be on a
+  local disk under Linux, where a lock on a whole file and a lock on one of its bytes are separate.
+  Commands use both to take turns. Where they get in each other's way, a load could wait for ever,
+  so the line of waiting commands would have to be kept somewhere else.
 
 ## Rules that must always hold
 1. A search for samples that lack a variant finds only those known to have a different one. A
@@ -31,6 +34,8 @@ None.
 15. Every sample that a search lists satisfies the query, whatever its missing calls and unread
     alleles turn out to be.
 16. Every result line of a saved batch was read as its own result.
+17. Searches that start later can't keep a load or a deletion waiting. Killing a command that's
+    waiting holds up no other.
 
 ## Other rules that a user would notice
 - An accession that was never tested at a marker is unknown there, like one whose call is missing.
@@ -81,8 +86,10 @@ None.
 - Deleting a name that was never loaded refuses the whole command. Deleting one twice is harmless.
 - A deleted accession's name and calls are hidden, but stay in the file.
 - Only `init` makes a store, and it refuses a path that's taken.
-- Searches, previews and checks share the store and never write to it. A load or a deletion waits to
-  have it alone.
+- A command joins the line for the store once it has read its batch. One that's suspended keeps its
+  place, and so holds up those behind it, as it would if it had the store.
+- A version from before there was a line doesn't wait in it, but still never uses the store during a
+  change. Nor is there a line while another program has an `fcntl` lock on all of the file.
 - The space that an unfinished batch took is given back by the next load or deletion.
 - If one copy of the header is damaged or out of date, the next load or deletion mends it.
 - A batch with a bad line, or a query that can't be parsed, is refused before the store is opened.

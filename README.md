@@ -121,6 +121,12 @@ PI5's call is missing, so it isn't known to lack 152. Nor would a half-read `158
 `has 158` is true, any other `has` is unknown, and so are `=` and `!=`. A query that names an unread
 allele, or a missing or half-read call, is refused.
 
+**Commands take turns** with a store, in the order that they came. Searches, previews and checks run
+side by side, write nothing, and work on a read-only store. A load or a deletion has the store
+alone. It waits only for the commands that came before it, and later ones wait for it. A command
+that has waited for 10 seconds says that others are using the store, and goes on waiting. Taking
+turns needs Linux and a local disk.
+
 **The exit code** is 1 for a request that's refused and changes nothing, 2 for a wrong command line,
 and 3 if a file or standard output can't be read or written, or the store is damaged. It's 141 if
 the output's reader goes away, as after `| head`, 102 if memory runs out, and 101 for a bug. A load
@@ -143,7 +149,7 @@ the header, which leads to a catalog of every bitmap's pages. A batch writes the
 changes, and a new catalog, to free pages. It syncs them, and then writes and syncs each copy of the
 header in turn, with the next generation number. The newest whole copy counts, so there's no log to
 replay. To recover, the next writer writes the header again, and cuts off the unused pages at the
-end. src/layout.stet has the format, and src/pager.stet the protocol.
+end. src/layout.stet has the format, src/pager.stet the protocol, and src/waiting.stet the locks.
 
 A bitmap page covers 32,768 accessions, and each variant takes at least one. So a million accessions
 at 20 markers with three variants each take 16 MB, but 400 accessions at 50,000 such markers take
@@ -226,6 +232,8 @@ and so is crash safety as a whole. So is that a command doesn't fail without goo
 - That damage to a page, or any one write that the disk loses, is reported or changes no answer, and
   that `check` reads every page in use.
 - That the lock is held for long enough that commands which run at the same time take turns.
+  Also that they do so in the order that they came, so that later searches can't keep a load or a
+  deletion waiting, and that killing one that's waiting holds up no other.
 
 Checksums are checked at run time, on every page that's read. They detect damage, but can't repair
 it, so keep backups. If the disk loses a commit from both copies of the header, the store can open

@@ -130,6 +130,7 @@ fn run(command: Command) {
     pager.create,
     io.open_to_write,
     io.File.lock,
+    system.Disk.lock,
     io.File.write_at,
     io.File.resize,
     io.File.sync,

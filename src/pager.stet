@@ -8,6 +8,7 @@
 import bitset { BitSet }
 import io
 import ./layout { ChainPage, Generation, Header, PageNumber, PageRef, page_size }
+import ./waiting
 
 pub type Damage = not_a_store | header | page(Int) | contents
 
@@ -63,17 +64,17 @@ spec fn was_copy_whole(start: Int) -> Bool {
   }
 }
 
-// Waits for any writer to finish. Reading needs no recovery, and writes nothing.
+// Waits for any earlier writer to finish. Reading needs no recovery, and writes nothing.
 pub fn open(path: Path) -> Pager {
   file = io.open(path)
-  file.lock(shared: true)
+  waiting.take_turn(file, :reader)
   read_saved_state(file)
 }
 
-// Waits for all other readers and writers to finish.
+// Waits for all earlier readers and writers to finish.
 pub fn open_to_write(path: Path) -> Pager {
   file = io.open_to_write(path, create: false)
-  file.lock()
+  waiting.take_turn(file, :writer)
   io.sync_parent(path)  // Whoever created the file may have been killed before its name was safe.
   read_saved_state(file)
 }

@@ -1,5 +1,6 @@
 // The engine's operations. Each opens the store, takes its lock, and has let go when it returns.
 import io
+import system { Disk }
 import ./batch { Batch }
 import ./contents { Catalog }
 import ./loading
@@ -34,7 +35,7 @@ pub fn load(path: Path, batch: Batch) {
 
 // Says what `load` would do, and refuses what it would.
 pub fn preview(path: Path, batch: Batch) -> Preview {
-  claim never uses files except [files.read, io.File.lock]
+  claim never uses files except [files.read, io.File.lock, Disk.lock]
 
   saved = pager.open(path)
   catalog = contents.read_catalog(saved)
@@ -59,7 +60,7 @@ pub data Found {
 }
 
 pub fn find(path: Path, query: Query) -> Found {
-  claim never uses files except [files.read, io.File.lock]
+  claim never uses files except [files.read, io.File.lock, Disk.lock]
 
   // The query is answered from the calls and the live bitmap that the file has.
   claim before search.matching(asked, columns, live) {

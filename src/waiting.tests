@@ -1,8 +1,10 @@
 // Starts several commands, one after another, while something else has the store.
+import file_details
 import server/scenarios {
   CommandResult, HostProcess, main_host, read_file_bytes, run_command, start_command, write_file,
 }
-import tasks
+import sim
+import system
 import ./main
 import ./pager
 
@@ -91,4 +93,53 @@ test "a command that waits for long just says that the store is in use" with sce
       expect outcome.stderr == "seedbits: waiting, as other commands are using the store\n"
     }
   })
+}
+
+test "a search of a read-only store waits its turn, and writes nothing" with scenarios {
+  with_store(() => {
+    var processes = List<HostProcess>()
+    while_in_use(false, () => {
+      processes.push(start_command("load db swap.csv"))
+      _ = tasks.sleep(100ms)
+      file_details.chmod("db", 0o444)
+      processes.push(start_command("search db m=A"))
+      _ = tasks.sleep(100ms)
+    })
+
+    expect outcome_of(processes[1]) == CommandResult { stdout: "q\nr\n" }
+    before = read_file_bytes("db")
+    expect run_command("search db m=T") == CommandResult { stdout: "p\n" }
+    expect read_file_bytes("db") == before
+  })
+}
+
+test "a search that's stopped at any point as it joins the line lets no later one past a load"
+    with scenarios {
+  with_store(() => {
+    var processes = List<HostProcess>()
+    while_in_use(false, () => {
+      _ = sim.pause_at_file_operation(
+        each(1..=12),
+        100ms,
+        () => {
+          _ = start_command("search db m=A")
+          _ = tasks.sleep(1s)
+        },
+        _ => start_command("load db swap.csv"),
+      )
+      processes.push(start_command("search db m=A"))
+      _ = tasks.sleep(100ms)
+    })
+
+    expect outcome_of(processes[0]) == CommandResult { stdout: "q\nr\n" }
+  })
+}
+
+test "another program's lock on all of the store's bytes holds up no command" with scenarios {
+  with_store(() => main_host().run_function(() => {
+    file = io.open_to_write("db")
+    expect Disk.lock(file.handle, 1 << 60, 1 << 61, each(system.Lock.shared, :exclusive)) is :done
+    outcome = outcome_of(start_command(each(Command.all).arguments))
+    expect outcome.exit_code == 0 and outcome.stderr == ""
+  }))
 }

@@ -66,9 +66,13 @@ fn satisfying(column: Column, comparison: Comparison) -> Bitmap {
   found
 }
 
+spec fn are_wholly_read(found: Bitmap, column: Column) -> Bool {
+  every accession: Size { found.has(accession) == is_call_whole(column, accession) }
+}
+
 // Returns the accessions whose call is neither missing nor half-read.
 fn wholly_read(column: Column) -> Bitmap {
-  claim every accession: Size { result.has(accession) == is_call_whole(column, accession) }
+  claim are_wholly_read(result, column)
 
   var found = Bitmap {}
   for call, carriers in column.variants {
@@ -82,7 +86,7 @@ fn wholly_read(column: Column) -> Bitmap {
 // which would otherwise split each call again for every word.
 data Gathered {
   carriers: Map<Comparison, Bitmap>,  // for each `has`
-  wholly_read: Map<Text, Bitmap>,     // for each marker
+  wholly_read: List<Bitmap>,          // for each marker, in the order of the columns
 }
 
 spec fn has_carriers(
@@ -95,32 +99,24 @@ spec fn has_carriers(
   }
 }
 
-spec fn has_wholly_read(found: Map<Text, Bitmap>, column: Column, marker: Text) -> Bool {
-  found.get(marker) is some(whole)
-    and every accession: Size { whole.has(accession) == is_call_whole(column, accession) }
-}
-
-spec fn Gathered.is_enough_for(self, column: Column, comparison: Comparison) -> Bool {
-  has_wholly_read(@wholly_read, column, comparison.marker)
-    and (comparison.relation is :equals or has_carriers(@carriers, column, comparison))
-}
-
-spec fn Gathered.is_complete(self, query: Query, columns: Columns) -> Bool {
+spec fn has_all_carriers(found: Map<Comparison, Bitmap>, query: Query, columns: Columns) -> Bool {
   every step in query.steps {
-    if step is :comparison(comparison) and columns.get(comparison.marker) is some(column) {
-      @is_enough_for(column, comparison)
-    }
-  }
-}
-
-fn gather_carriers(query: Query, columns: Columns) -> Map<Comparison, Bitmap> {
-  claim every step in query.steps {
     if step is :comparison(comparison)
         and comparison.relation is :has
         and columns.get(comparison.marker) is some(column) {
-      has_carriers(result, column, comparison)
+      has_carriers(found, column, comparison)
     }
   }
+}
+
+spec fn Gathered.is_complete(self, query: Query, columns: Columns) -> Bool {
+  has_all_carriers(@carriers, query, columns)
+    and @wholly_read.size == columns.size
+    and every at in 0..columns.size { are_wholly_read(@wholly_read[at], columns.value_at(at)) }
+}
+
+fn gather_carriers(query: Query, columns: Columns) -> Map<Comparison, Bitmap> {
+  claim has_all_carriers(result, query, columns)
 
   var found = Map<Comparison, Bitmap>()
   for step in query.steps {
@@ -139,12 +135,13 @@ fn gather_carriers(query: Query, columns: Columns) -> Map<Comparison, Bitmap> {
   found
 }
 
-fn gather_wholly_read(columns: Columns) -> Map<Text, Bitmap> {
-  claim every marker, column in columns { has_wholly_read(result, column, marker) }
+fn gather(query: Query, columns: Columns) -> Gathered {
+  claim result.is_complete(query, columns)
 
-  var found = Map<Text, Bitmap>()
-  for marker, column in columns { found[marker] = wholly_read(column) }
-  found
+  Gathered {
+    carriers: gather_carriers(query, columns),
+    wholly_read: List.filled_by(columns.size, at => wholly_read(columns.value_at(at))),
+  }
 }
 
 // The position of a word in a bitmap.
@@ -158,8 +155,16 @@ spec fn Truths.says(self, bit: bitmap.Bit, expected: Truth) -> Bool {
   has_bit(@yes, bit) == (expected is :yes) and has_bit(@no, bit) == (expected is :no)
 }
 
-fn compare(column: Column, comparison: Comparison, gathered: Gathered, index: WordIndex) -> Truths {
-  proved require gathered.is_enough_for(column, comparison)
+fn compare(
+  column: Column,
+  whole: Bitmap,
+  comparison: Comparison,
+  gathered: Gathered,
+  index: WordIndex,
+) -> Truths {
+  proved require are_wholly_read(whole, column)
+  proved require comparison.relation is :equals
+    or has_carriers(gathered.carriers, column, comparison)
   claim every bit in 0..64 {
     result.says(bit, truth_of_call(column, comparison, 64 * index + bit))
   }
@@ -169,7 +174,7 @@ fn compare(column: Column, comparison: Comparison, gathered: Gathered, index: Wo
     :has => gathered.carriers[comparison].word(index)
   }
 
-  Truths { yes, no: gathered.wholly_read[comparison.marker].word(index) & ~yes }
+  Truths { yes, no: whole.word(index) & ~yes }
 }
 
 spec fn are_right(results: [Truths], query: Query, columns: Columns, index: WordIndex) -> Bool {
@@ -194,8 +199,8 @@ fn evaluate_step(
 
   match query.steps[earlier.size] {
     :comparison(comparison) => {
-      column = columns.get(comparison.marker) else return Truths { yes: 0, no: 0 }
-      compare(column, comparison, gathered, index)
+      at = columns.position(comparison.marker) else return Truths { yes: 0, no: 0 }
+      compare(columns.value_at(at), gathered.wholly_read[at], comparison, gathered, index)
     }
     :negation(operand) => Truths { yes: earlier[operand].no, no: earlier[operand].yes }
     :both(left, right) => Truths {
@@ -236,11 +241,7 @@ pub fn matching(query: Query, columns: Columns, live: Bitmap) -> Bitmap {
       == (live.has(accession) and truth(query, query.steps.size - 1, columns, accession) is :yes)
   }
 
-  gathered = Gathered {
-    carriers: gather_carriers(query, columns),
-    wholly_read: gather_wholly_read(columns),
-  }
-
+  gathered = gather(query, columns)
   var words = List<u64>()
   for index, word in live.words {
     words.push(word & evaluate(query, columns, gathered, index).yes)

@@ -64,9 +64,9 @@
 - A CR alone isn't a line break. So it doesn't end a batch, and an ignored cell may have one in
   quotes.
 - Within a batch, the last result for an accession and a marker counts. With `--keep-known` it's the
-  last whole one, and if there's none, the stored call stays, even a half-read or missing one. A
-  missing result still adds its accession and marker, counts in the `saved` line, and is refused for
-  a deleted accession.
+  last that's neither missing nor half-read, and if there's none, the stored call stays, even a
+  half-read one. A missing result still adds its accession and marker, counts in the `saved` line,
+  and is refused for a deleted accession.
 - A batch that's refused for deleted accessions gets one message for each, in the order that it
   first names them.
 - A preview counts each pair of accession and marker once, by the result that counts. A variant is

@@ -164,7 +164,6 @@ test "the list quotes just the cells with a comma or a quote, and they load agai
   })
 }
 
-// This is the open question in NOTES.md.
 test "a row of the list that has all three headings is taken for a header" with scenarios {
   with_bank(() => {
     _ = output("load db -", "{header}accession,m1,marker\n")

@@ -29,8 +29,8 @@
 13. The order of a call's alleles never changes what `has` finds. `N/A`, `n/a` and `#N/A` are
     missing calls, and not lists of alleles.
 14. A query that was accepted before there was `has` keeps its answer, and `has` works on the stores
-    from then without loading them again. The exception is that rule 15 holds on those stores too,
-    and that a query which names a missing or half-read call is refused.
+    from then without loading them again. But rule 15 comes first, on those stores too, and a query
+    that names an unread allele, or a missing or half-read call, is refused.
 15. Every sample that a search lists satisfies the query, whatever its missing calls and unread
     alleles turn out to be.
 16. Every result line of a saved batch was read as its own result.

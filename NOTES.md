@@ -1,11 +1,5 @@
 # Notes
 
-## Open questions
-- **Is a store ever kept on a Mac, or on a network disk such as NFS?** Here it's taken to be on a
-  local disk under Linux, where a lock on a whole file and a lock on one of its bytes are separate.
-  Commands use both to take turns. Where they get in each other's way, a load could wait for ever,
-  so the line of waiting commands would have to be kept somewhere else.
-
 ## Rules that must always hold
 1. A search for samples that lack a variant finds only those known to have a different one. A
    missing call stays unknown, however deeply the negations are nested.
@@ -23,7 +17,8 @@
    mends that copy before it has given the warning, even one that's then refused. A command that
    can't write the warning exits with 3, and leaves the store as it is.
 10. A preview reports exactly what a load of that batch, with those options, would do to that store.
-    It refuses just the batches that the load would, with the same message and exit code.
+    It refuses just the batches that the load would, with the same message and exit code. But with
+    two damaged pages, a preview and its load may name different ones.
 11. A preview never changes a byte of the store.
 12. With `--keep-known`, no known call becomes unknown, even in part.
 13. The order of a call's alleles never changes what `has` finds. `N/A`, `n/a` and `#N/A` are

@@ -3,6 +3,9 @@
 A crash-safe storage engine for a seed bank's genetic marker calls. It keeps a paged bitmap for each
 variant of each marker, and answers Boolean searches in which a missing call stays unknown.
 
+A store belongs on a local disk under Linux. Elsewhere, as on a Mac or a network disk, a load might
+wait for ever.
+
 Build it with `stet build -o seedbits`.
 
 ```console
@@ -124,8 +127,7 @@ allele, or a missing or half-read call, is refused.
 **Commands take turns** with a store, in the order that they came. Searches, previews and checks run
 side by side, write nothing, and work on a read-only store. A load or a deletion has the store
 alone. It waits only for the commands that came before it, and later ones wait for it. A command
-that has waited for 10 seconds says that others are using the store, and goes on waiting. Taking
-turns needs Linux and a local disk.
+that has waited for 10 seconds says that others are using the store, and goes on waiting.
 
 **The exit code** is 1 for a request that's refused and changes nothing, 2 for a wrong command line,
 and 3 if a file or standard output can't be read or written, or the store is damaged. It's 141 if

@@ -41,6 +41,16 @@ test "a lab's word for missing is read like any name: without its spaces, but in
   expect read_back("{header}p,m,n\nq,m,N", also_missing: [" n\u{a0}"]) == "p/m/- q/m/N"
 }
 
+test "a lab's word for missing may have a control character, though no other call may" {
+  expect read_back("{header}p,m,-\t-", also_missing: ["-\t-"]) == "p/m/-"
+  expect read_back("{header}p,m,-\t-") == "2: the call has a control character"
+}
+
+test "a row with several bad names is refused for its accession, or else for its marker" {
+  expect read_back("call,marker,accession\nA\u{1b},,") == "2: the accession is blank"
+  expect read_back("call,marker,accession\nA\u{1b},,p") == "2: the marker is blank"
+}
+
 test "a mistake is reported with its line" {
   expect read_back("") == "1: there's no header row"
   expect read_back("p,m,A") == "1: the header has no column called accession"

@@ -515,3 +515,33 @@ test "a preview sees all of a change that's made at the same time, or none of it
     check_concurrent(first, second, reads: reads)
   })
 }
+
+test "whole, half-read and missing calls go through a load, a search and a preview" with scenarios {
+  scenarios.run(main, autostart: false, () => {
+    input = "accession,marker,call\nP1,m1,A/T\nP1,m2,G\nP2,m1,0\nP2,m2,C\nP3,m1,A/0\nP3,m2,\n"
+      + "P4,m1,T/?\nP4,m2,G\nP5,m1,T/T\nP5,m2,C\nP5,m1,A/A\nP6,m1,A/A\nP6,m2,G\n"
+    expect run_command("init db") == printed("")
+    expect run_command("load db - --missing=0", input)
+      == printed("saved: 13 results for 6 accessions\n")
+    expect run_command("delete db P1 P9") == failed(1, "there's no accession called P9")
+    expect run_command("delete db ' P6 ' P6") == printed("saved: 1 accession deleted\n")
+    expect run_command("init db") == failed(3, "\"db\": it already exists")
+    expect run_command("search db 'not (m1 has A and not not m2=C)'") == printed("P1\nP4\n")
+
+    write_file(
+      "retest.csv",
+      "\u{feff}accession,marker,call\nP5,m2,#N/A\nP4,m1,T/A\nP3,m1,0/0\nP2,m1,./.\nP2,m2,0\n"
+        + "P1,m1,A/?\n",
+    )
+    expect run_command("preview db retest.csv --missing=0 --list") == printed("""
+      accession,marker,call,becomes
+      P1,m1,A/T,A/?
+      P2,m2,C,
+      P3,m1,A/0,0/0
+      P4,m1,T/?,T/A
+      P5,m2,C,
+
+      """)
+    expect run_command("search db 'm1=A/T or m3=A'") == failed(1, "there's no marker called m3")
+  })
+}

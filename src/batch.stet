@@ -3,32 +3,15 @@ import csv
 import system
 import unicode
 import ./calls { reading_of }
+import ./names { BadName, Names, check_name, name_in }
 
 pub const byte_order_mark = "\u{feff}"
-
-// The spaces around a name aren't part of it, whether it's in a batch, a query or a deletion.
-pub fn name_in(text: Str) -> Str { unicode.trim(text) }
-
-// Distinct names, numbered in the order that they first appeared.
-pub type Names { pub readonly list: List<Text> = [], numbers: Map<Text, u32> = Map() }
-  claim every number, name in @list { @numbers.get(name) is some(found) and found == number }
-  claim every name, number in @numbers { number < @list.size and @list[number] == name }
-  claim every name in @list { not name.has('\n') }
-
-pub fn Names.find(self, name: Str) -> u32? {
-  claim if result is some(number) { number < @list.size and @list[number] == name }
-  claim every number, listed in @list {
-    if listed == name { result is some(found) and found == number }
-  }
-
-  @numbers.get(name)
-}
 
 // A call of none is a missing one. The numbers are the batch's own, and not a store's.
 pub data Result { accession: u32, call: u32? }
 
 // One marker's results, in the order of their lines.
-pub type Results { pub readonly variants: Names = Names {}, pub readonly rows: List<Result> = [] }
+pub type Results { pub readonly variants: Names = Names(), pub readonly rows: List<Result> = [] }
   claim every row in @rows {
     if row.call is some(call) { call < @variants.list.size }
   }
@@ -106,7 +89,7 @@ pub fn Results.that_count(self, keep_known: Bool) -> Map<u32, u32?> {
 }
 
 pub type Batch {
-  pub readonly accessions: Names = Names {},
+  pub readonly accessions: Names = Names(),
   pub readonly markers: Map<Text, Results> = Map(),
   pub readonly keep_known: Bool = false,  // A missing result replaces no call.
 }
@@ -192,7 +175,9 @@ fn Reader.handle(edit self, outcome: csv.LineResult) {
     }
     :invalid(kind) => fail BadLine { line: @rows.error_line(), problem: "{kind.message()}" }
     :row => if @heading is some(heading) {
-      @batch.add_row(@rows.row, heading, @missing, @rows.line)
+      @batch.add_row(@rows.row, heading, @missing, @rows.line) catch BadName(bad) {
+        fail BadLine { line: @rows.line, problem: bad.problem }
+      }
     } else {
       @heading = read_heading(@rows.row, @rows.line)
     }
@@ -240,60 +225,31 @@ fn Batch.add_row(edit self, cells: [Text], heading: Heading, missing: [Text], li
     fail BadLine { line, problem: "expected {heading.size} cells, but there are {cells.size}" }
   }
 
-  accession = @accessions.number_for(name_in(cells[heading.accession]), "accession", line)
+  accession = @accessions.number_for(name_in(cells[heading.accession]), "accession")
 
   marker = name_in(cells[heading.marker])
-  check_name(marker, "marker", line)
+  check_name(marker, "marker")
   edit results = @markers.get_or_insert_by(marker, () => Results {})
 
   call = name_in(cells[heading.call])
   is_missing = call.is_empty() or missing.any(spelling => spelling == call)
-  results.add(accession, if is_missing { none } else { call }, @keep_known, line)
+  results.add(accession, if is_missing { none } else { call }, @keep_known)
 }
 
-inline fn Results.add(edit self, accession: u32, written: Str?, keep_known: Bool, line: Int) {
-  call = if written is some(name) {
-    @variants.number_for_call(name, keep_known, line)
-  } else {
-    none
-  }
+inline fn Results.add(edit self, accession: u32, written: Str?, keep_known: Bool) {
+  call = if written is some(name) { @number_for_call(name, keep_known) } else { none }
 
   @rows.push(Result { accession, call })
 }
 
 // Returns none if the call counts as a missing result.
-fn Names.number_for_call(edit self, call: Str, keep_known: Bool, line: Int) -> u32? {
-  if @find(call) is some(number) { return number }
+fn Results.number_for_call(edit self, call: Str, keep_known: Bool) -> u32? {
+  if @variants.find(call) is some(number) { return number }
 
-  check_name(call, "call", line)
+  check_name(call, "call")
   match reading_of(call) {
     :missing => none
     :half_read if keep_known => none
-    :half_read | :whole => @number_for(call, "call", line)
-  }
-}
-
-fn Names.number_for(edit self, name: Str, column: Str, line: Int) -> u32 {
-  claim if succeeds { result < @list.size and @list[result] == name }
-  claim (old @list).is_prefix_of(@list)
-
-  if @find(name) is some(number) { return number }
-
-  check_name(name, column, line)
-  added = u32(@list.size)
-  @list.push(name)
-  @numbers[name] = added
-  added
-}
-
-// Names are stored and printed one to a line, so none may have a line break.
-fn check_name(name: Str, column: Str, line: Int) {
-  claim if succeeds { not name.has('\n') }
-
-  if name.is_empty() { fail BadLine { line, problem: "the {column} is blank" } }
-  for char in name.chars {
-    if char.is_unsafe_to_print() {
-      fail BadLine { line, problem: "the {column} has a control character" }
-    }
+    :half_read | :whole => @variants.number_for(call, "call")
   }
 }

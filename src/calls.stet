@@ -1,5 +1,5 @@
 // What a call says, which depends on how many of its alleles the lab could read.
-import ./batch { name_in }
+import ./names { name_in }
 
 // A half-read call has some alleles that were read and some that weren't.
 pub table Reading | label: Str {

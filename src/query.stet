@@ -7,8 +7,8 @@
 // A query is parsed into a flat list and not a tree, so nothing recurses and it can nest to any
 // depth.
 import scan { Scanner }
-import ./batch
 import ./calls { is_not_available, reading_of }
+import ./names { name_in }
 
 // How a call is compared with a name, and the words that messages have for that.
 pub table Relation | verb: Str | object: Str {
@@ -24,8 +24,7 @@ pub data Comparison { marker: Text, relation: Relation, name: Text }
 pub fn Comparison.holds_for(self, call: Str) -> Bool {
   match @relation {
     :equals => call == @name
-    :has =>
-      not is_not_available(call) and call.split('/').any(allele => batch.name_in(allele) == @name)
+    :has => not is_not_available(call) and call.split('/').any(allele => name_in(allele) == @name)
   }
 }
 
@@ -102,7 +101,7 @@ fn read_name(edit input: Scanner, what: Str) -> Text {
     written.add(input.eat_chars_while(is_name_char))
   }
 
-  name = batch.name_in(written)
+  name = name_in(written)
   if name.is_empty() { fail input.error("expected {what}") }
 
   name

@@ -1,6 +1,6 @@
 // The accessions' names, and which of them haven't been deleted.
-import ./batch { Names }
 import ./bitmap { Bitmap }
+import ./names { Names }
 
 // An accession's number is its line in `names`. A deleted accession keeps its name and its number,
 // so the bits that it left in the columns can never pass for another's.

@@ -1,8 +1,8 @@
 // Answers a query in three-valued logic, for 64 accessions at a time.
-import ./batch { name_in }
 import ./bitmap { Bitmap, has_bit }
 import ./calls { reading_of }
 import ./column { Column }
+import ./names { name_in }
 import ./query { Comparison, Query }
 
 // The columns of the markers that a query names.

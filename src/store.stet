@@ -4,6 +4,7 @@ import system { Disk }
 import ./batch { Batch }
 import ./contents { Catalog }
 import ./loading
+import ./names { name_in }
 import ./pager { Pages, Transaction, file_has }
 import ./previewing { Preview }
 import ./query { Comparison, Query }
@@ -48,7 +49,7 @@ pub fn preview(path: Path, batch: Batch) -> Preview {
 
 // Deletes all of the accessions or none, and returns how many weren't deleted already.
 pub fn delete(path: Path, written: [Text]) -> Size {
-  names = written.map(text => Text(batch.name_in(text)))
+  names = written.map(text => Text(name_in(text)))
   var count: Size = 0
   change(path, (edit _catalog, edit roster, edit _transaction) => { count = roster.delete(names) })
   count

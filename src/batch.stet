@@ -2,7 +2,7 @@
 import csv
 import system
 import unicode
-import ./calls { reading_of }
+import ./calls { counts_as_missing, reading_of }
 import ./names { BadName, Names, check_name, name_in }
 
 pub const byte_order_mark = "\u{feff}"
@@ -91,7 +91,8 @@ pub fn Results.that_count(self, keep_known: Bool) -> Map<u32, u32?> {
 pub type Batch {
   pub readonly accessions: Names = Names(),
   pub readonly markers: Map<Text, Results> = Map(),
-  pub readonly keep_known: Bool = false,  // A missing result replaces no call.
+  pub readonly keep_known: Bool,  // A missing result replaces no call.
+  also_missing: List<Text>,
 }
   // With `keep_known`, a half-read result counts as a missing one.
   claim if @keep_known {
@@ -127,6 +128,39 @@ pub spec fn Batch.variant_left(self, number: Int?, marker: Text, before: Text) -
   results.variant_left(results.rows.size, number, before)
 }
 
+// `also_missing` is what else this lab writes for a missing call.
+pub fn Batch.new(also_missing: [Text] = [], keep_known: Bool = false) -> Batch {
+  Batch { keep_known, also_missing: also_missing.map(call => Text(name_in(call))) }
+}
+
+// Adds one result, as the lab wrote it.
+pub fn Batch.add(edit self, accession: Str, marker: Str, call: Str) {
+  number = @accessions.number_for(name_in(accession), "accession")
+  marker_name = name_in(marker)
+  edit results = @markers.get_or_insert_by(marker_name, () => {
+    check_name(marker_name, "marker")
+    Results {}
+  })
+
+  results.add(number, name_in(call), @also_missing, @keep_known)
+}
+
+inline fn Results.add(
+  edit self,
+  accession: u32,
+  written: Str,
+  also_missing: [Text],
+  keep_known: Bool,
+) {
+  // Most calls are a variant that an earlier result had, and needn't be split again.
+  var call = @variants.find(written)
+  if call is none and not counts_as_missing(written, also_missing, keep_known) {
+    call = @variants.number_for(written, "call")
+  }
+
+  @rows.push(Result { accession, call })
+}
+
 pub fn Batch.result_count(self) -> Int {
   var count = 0
   for _, results in @markers { count += results.rows.size }
@@ -138,19 +172,12 @@ pub data BadLine { line: Int, problem: Text }
 // The positions of the columns that matter. Any others are ignored.
 data Heading { size: Size, accession: Size, marker: Size, call: Size }
 
-pub unique type Reader {
-  rows: csv.LineReader,
-  missing: List<Text>,
-  heading: Heading? = none,
-  batch: Batch = Batch {},
-}
+pub unique type Reader { rows: csv.LineReader, heading: Heading? = none, batch: Batch }
 
-// `also_missing` is what else this lab writes for a missing call.
 pub fn Reader.new(also_missing: [Text] = [], keep_known: Bool = false) -> Reader {
   var rows = csv.line_reader(',')
   rows.max_row_bytes = system.no_limit
-  missing = also_missing.map(call => Text(name_in(call)))
-  Reader { rows, missing, batch: Batch { keep_known } }
+  Reader { rows, batch: Batch(also_missing, keep_known) }
 }
 
 pub fn Reader.add_line(edit self, line: [u8]) {
@@ -175,7 +202,7 @@ fn Reader.handle(edit self, outcome: csv.LineResult) {
     }
     :invalid(kind) => fail BadLine { line: @rows.error_line(), problem: "{kind.message()}" }
     :row => if @heading is some(heading) {
-      @batch.add_row(@rows.row, heading, @missing, @rows.line) catch BadName(bad) {
+      @batch.add_row(@rows.row, heading, @rows.line) catch BadName(bad) {
         fail BadLine { line: @rows.line, problem: bad.problem }
       }
     } else {
@@ -216,7 +243,7 @@ fn is_header(cells: [Text]) -> Bool {
   )
 }
 
-fn Batch.add_row(edit self, cells: [Text], heading: Heading, missing: [Text], line: Int) {
+fn Batch.add_row(edit self, cells: [Text], heading: Heading, line: Int) {
   if is_header(cells) {
     fail BadLine { line, problem: "this is a second header row, so two files may have been joined" }
   }
@@ -225,31 +252,5 @@ fn Batch.add_row(edit self, cells: [Text], heading: Heading, missing: [Text], li
     fail BadLine { line, problem: "expected {heading.size} cells, but there are {cells.size}" }
   }
 
-  accession = @accessions.number_for(name_in(cells[heading.accession]), "accession")
-
-  marker = name_in(cells[heading.marker])
-  check_name(marker, "marker")
-  edit results = @markers.get_or_insert_by(marker, () => Results {})
-
-  call = name_in(cells[heading.call])
-  is_missing = call.is_empty() or missing.any(spelling => spelling == call)
-  results.add(accession, if is_missing { none } else { call }, @keep_known)
-}
-
-inline fn Results.add(edit self, accession: u32, written: Str?, keep_known: Bool) {
-  call = if written is some(name) { @number_for_call(name, keep_known) } else { none }
-
-  @rows.push(Result { accession, call })
-}
-
-// Returns none if the call counts as a missing result.
-fn Results.number_for_call(edit self, call: Str, keep_known: Bool) -> u32? {
-  if @variants.find(call) is some(number) { return number }
-
-  check_name(call, "call")
-  match reading_of(call) {
-    :missing => none
-    :half_read if keep_known => none
-    :half_read | :whole => @variants.number_for(call, "call")
-  }
+  @add(cells[heading.accession], cells[heading.marker], cells[heading.call])
 }

@@ -1,5 +1,9 @@
-// What a call says, which depends on how many of its alleles the lab could read.
-import ./names { name_in }
+// The rules for a call, which lists the alleles that a test found at one marker.
+//
+// A call is whole, half-read or missing, by how many of its alleles the lab could read. A variant
+// is a call that's stored under its name, which a half-read one may be. So say which is meant, and
+// leave "known" to the option `keep_known`, where it means whole.
+import ./names { check_name, name_in }
 
 // A half-read call has some alleles that were read and some that weren't.
 pub table Reading | label: Str {
@@ -8,14 +12,36 @@ pub table Reading | label: Str {
   missing         | "missing"
 }
 
+const separator = '/'
+
+// N/A only looks like a list of alleles. It says no more than a blank does.
+fn allele_list(call: Str) -> Str {
+  if call is "N/A" | "n/a" | "#N/A" { "" } else { call }
+}
+
 fn is_unread(allele: Str) -> Bool { name_in(allele) is "" | "?" | "NA" | "." }
 
-// These are missing calls, and not lists of alleles.
-pub fn is_not_available(call: Str) -> Bool { call is "N/A" | "n/a" | "#N/A" }
-
-// A store has each call as it was written, and an earlier version's may have missing ones too.
 pub fn reading_of(call: Str) -> Reading {
-  if is_not_available(call) { return :missing }
-  if not call.split('/').any(allele => is_unread(allele)) { return :whole }
-  if call.split('/').all(allele => is_unread(allele)) { :missing } else { :half_read }
+  listed = allele_list(call)
+  if not listed.split(separator).any(allele => is_unread(allele)) { return :whole }
+  if listed.split(separator).all(allele => is_unread(allele)) { :missing } else { :half_read }
+}
+
+pub fn has_allele(call: Str, wanted: Str) -> Bool {
+  allele_list(call).split(separator).any(allele => name_in(allele) == wanted)
+}
+
+pub fn is_one_allele(name: Str) -> Bool { not name.has(separator) }
+
+// Whether a result with this call is loaded as a missing one. `also_missing` is what else the lab
+// writes for that. Any other call that isn't blank is refused if it couldn't be a name.
+pub fn counts_as_missing(call: Str, also_missing: [Text], keep_known: Bool) -> Bool {
+  if call.is_empty() or also_missing.any(spelling => spelling == call) { return true }
+
+  check_name(call, "call")
+  match reading_of(call) {
+    :whole => false
+    :half_read => keep_known
+    :missing => true
+  }
 }

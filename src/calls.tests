@@ -13,3 +13,12 @@ test "exactly N/A, n/a and #N/A are missing calls, and not lists of alleles" {
   expect reading_of(each("N/A", "n/a", "#N/A")) is :missing
   expect reading_of(each("A/N", "N/a", "#n/a", "N / A", "N/A/T", "#N")) is :whole
 }
+
+test "only a slash separates alleles, which match whole and in the same case" {
+  for call in ["A", "A/T", "T / A", "G/G/T/A", "T/\u{a0}A\u{2003}/G", "A/", "//A", "?/A"] {
+    expect has_allele(call, "A")
+  }
+
+  for call in ["AT", "a/G", "A|T", "A T", "A,T", "A\\T", "/"] { expect not has_allele(call, "A") }
+  expect not has_allele("152/158", "15")
+}

@@ -7,7 +7,7 @@
 // A query is parsed into a flat list and not a tree, so nothing recurses and it can nest to any
 // depth.
 import scan { Scanner }
-import ./calls { is_not_available, reading_of }
+import ./calls { has_allele, is_one_allele, reading_of }
 import ./names { name_in }
 
 // How a call is compared with a name, and the words that messages have for that.
@@ -24,13 +24,13 @@ pub data Comparison { marker: Text, relation: Relation, name: Text }
 pub fn Comparison.holds_for(self, call: Str) -> Bool {
   match @relation {
     :equals => call == @name
-    :has => not is_not_available(call) and call.split('/').any(allele => name_in(allele) == @name)
+    :has => has_allele(call, @name)
   }
 }
 
 pub proof fn the_order_of_alleles_is_ignored(comparison: Comparison, call: Str, reordered: Str) {
   require comparison.relation is :has
-  require not is_not_available(call), not is_not_available(reordered)
+  require call is not "N/A" | "n/a" | "#N/A", reordered is not "N/A" | "n/a" | "#N/A"
   require is_permutation(call.split('/').remaining(), reordered.split('/').remaining())
   claim reading_of(call) == reading_of(reordered)
   claim comparison.holds_for(call) == comparison.holds_for(reordered)
@@ -119,7 +119,7 @@ fn read_object(edit input: Scanner, relation: Relation) -> Text {
     fail input.error_at(start, "{name} is a {reading.label} call, and not {relation.object}")
   }
 
-  if relation is :has and name.has('/') {
+  if relation is :has and not is_one_allele(name) {
     fail input.error_at(start, "an allele can't have a / in it, so ask for each one by itself")
   }
 

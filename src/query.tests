@@ -81,19 +81,6 @@ test "an allele is refused as a variant is, and for a slash" {
     == "7: an allele can't have a / in it, so ask for each one by itself"
 }
 
-fn has_allele(call: Str, name: Text) -> Bool {
-  Comparison { marker: "m", relation: :has, name }.holds_for(call)
-}
-
-test "only a slash separates alleles, which match whole and in the same case" {
-  for call in ["A", "A/T", "T / A", "G/G/T/A", "T/\u{a0}A\u{2003}/G", "A/", "//A", "?/A"] {
-    expect has_allele(call, "A")
-  }
-
-  for call in ["AT", "a/G", "A|T", "A T", "A,T", "A\\T", "/"] { expect not has_allele(call, "A") }
-  expect not has_allele("152/158", "15")
-}
-
 test "nesting has no limit" {
   depth = 100_000
   expect parse("{"not (".repeat(depth)}a=1{")".repeat(depth)}").steps.size == depth + 1

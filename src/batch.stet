@@ -17,7 +17,7 @@ pub type Results { pub readonly variants: Names = Names(), pub readonly rows: Li
   }
 
 // Whether an accession has the variant once these results are loaded, given whether it `had` it.
-// Its last result decides, or with `keep_known` its last known one. `number` is the batch's for it,
+// Its last result decides, or with `keep_known` its last whole one. `number` is the batch's for it,
 // or none if the batch doesn't name it.
 pub spec fn Results.leave_with(
   self,

@@ -1,8 +1,8 @@
 // The rules for a call, which lists the alleles that a test found at one marker.
 //
 // A call is whole, half-read or missing, by how many of its alleles the lab could read. A variant
-// is a call that's stored under its name, which a half-read one may be. So say which is meant, and
-// leave "known" to the option `keep_known`, where it means whole.
+// is a call that's stored under its name, and may be whole or half-read. The code avoids the word
+// "known" for either, except in the option `keep_known`, which lets only a whole result count.
 import ./names { check_name, name_in }
 
 // A half-read call has some alleles that were read and some that weren't.

@@ -1,15 +1,30 @@
 // The calls at one marker, as a bitmap for each variant.
 import ./bitmap { Bitmap }
+import ./calls { reading_of }
 
-// An accession that's in none of the bitmaps has a missing call, or was never tested.
+// An accession that's in none of the bitmaps has a missing call, or was never tested. But an
+// earlier version stored some missing calls, like ?/?, as variants, and its stores still have
+// those.
 pub data Column { variants: Map<Text, Bitmap> = Map() }
 
 pub spec fn Column.has(self, accession: Size, variant: Text) -> Bool {
   @variants.get(variant) is some(carriers) and carriers.has(accession)
 }
 
+pub spec fn Column.has_no_missing_variant(self) -> Bool {
+  every variant, _ in @variants { reading_of(variant) is not :missing }
+}
+
+// Drops the missing calls that an earlier version stored as variants.
+pub fn Column.drop_missing_variants(edit self) {
+  claim @has_no_missing_variant()
+
+  @variants.retain((variant, _) => reading_of(variant) is not :missing)
+}
+
 // Returns none if the accession's call is missing.
 pub fn Column.call_of(self, accession: Size) -> Str? {
+  proved require @has_no_missing_variant()
   claim if result is some(call) {
     @has(accession, call)
   } else {

@@ -26,8 +26,7 @@ pub fn add_batch(
     }
   }
 
-  // With `keep_known`, no known call becomes unknown, even in part: it stays, or gives way to a
-  // whole one.
+  // With `keep_known`, a stored call stays, or gives way to a whole one.
   claim every pages: Pages, accession: Size, marker: Text, variant: Text {
     if succeeds
         and file_has(pages)

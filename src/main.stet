@@ -156,7 +156,7 @@ fn run(command: Command) {
     :search(file, text) => {
       found = store.find(file.path(), query.parse(text))
 
-      // Every known call differs from a mistyped variant, so `!=` would quietly find too much.
+      // Every whole call differs from a mistyped variant, so `!=` would quietly find too much.
       for unseen in found.unseen {
         query.Comparison { marker, relation, name } = unseen
         io.print_error("seedbits: warning: no call at {marker} {relation.verb} {name}")

@@ -17,14 +17,15 @@ pub table Effect | label: Str {
   still_missing  | "still missing"
 }
 
-// `call` is the result that counts.
+// `call` is the result that counts. Each of the two is a variant, whether whole or half-read, or
+// else none.
 fn effect_of(stored: Str?, call: Str?, keep_known: Bool) -> Effect {
-  known = stored else return if call is none { :still_missing } else { :added }
-  called = call else return if keep_known { :kept } else { :blanked }
-  if called == known { :confirmed } else { :changed }
+  before = stored else return if call is none { :still_missing } else { :added }
+  after = call else return if keep_known { :kept } else { :blanked }
+  if after == before { :confirmed } else { :changed }
 }
 
-// A known call that's changed, or blanked if it becomes none.
+// A stored variant that's changed, or blanked if it becomes none.
 pub data Replacement { marker: Text, call: Text, becomes: Text? }
 
 // One of the batch's accessions.
@@ -73,7 +74,7 @@ pub fn preview_batch(batch: Batch, saved: Pager, catalog: Catalog, take roster: 
     var column = Column {}
     if catalog.markers.get(marker) is some(stored) {
       column = contents.read_column(saved, stored)
-      column.variants.retain((call, _) => reading_of(call) is not :missing)
+      column.drop_missing_variants()
     } else {
       preview.new_markers += 1
     }
@@ -94,8 +95,8 @@ spec fn Effect.is_what_load_does(
   accession: Int,
   number: Size,
 ) -> Bool {
-  was_known = any variant: Text { column.has(number, variant) }
-  is_known = any variant: Text {
+  had_variant = any variant: Text { column.has(number, variant) }
+  has_variant = any variant: Text {
     batch.leaves_with(accession, marker, variant, column.has(number, variant))
   }
 
@@ -109,16 +110,17 @@ spec fn Effect.is_what_load_does(
   }
 
   match self {
-    :added => not was_known and is_known
+    :added => not had_variant and has_variant
     :confirmed => stays and is_called
-    :changed => is_lost and is_known
-    :blanked => is_lost and not is_known
+    :changed => is_lost and has_variant
+    :blanked => is_lost and not has_variant
     :kept => stays and not is_called
-    :still_missing => not was_known and not is_known
+    :still_missing => not had_variant and not has_variant
   }
 }
 
 fn Preview.add_marker(edit self, batch: Batch, marker: Text, column: Column, live: Bitmap) {
+  proved require column.has_no_missing_variant()
   claim before Preview.add_call(preview, accession, effect) {
     effect.is_what_load_does(batch, marker, column, accession, preview.accessions[accession].number)
   }
@@ -131,10 +133,10 @@ fn Preview.add_marker(edit self, batch: Batch, marker: Text, column: Column, liv
     effect = effect_of(stored, results.variant(call), batch.keep_known)
     @add_call(accession, effect)
 
-    if effect is :changed | :blanked and stored is some(known) {
-      position = positions.get_or_insert((known, call), u32(@replacements.size))
+    if effect is :changed | :blanked and stored is some(before) {
+      position = positions.get_or_insert((before, call), u32(@replacements.size))
       if position == @replacements.size {
-        @replacements.push(Replacement { marker, call: known, becomes: results.variant(call) })
+        @replacements.push(Replacement { marker, call: before, becomes: results.variant(call) })
       }
 
       @accessions[accession].replacements.push(position)

@@ -7,6 +7,9 @@ import ./calls { reading_of }
 // those.
 pub data Column { variants: Map<Text, Bitmap> = Map() }
 
+// The columns of the markers that a query names.
+pub type Columns = Map<Text, Column>
+
 pub spec fn Column.has(self, accession: Size, variant: Text) -> Bool {
   @variants.get(variant) is some(carriers) and carriers.has(accession)
 }

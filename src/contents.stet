@@ -5,12 +5,11 @@
 import bytes { Bytes }
 import ./bitmap { Bitmap }
 import ./blob { Blob }
-import ./column { Column }
+import ./column { Column, Columns }
 import ./layout { PageNumber }
 import ./pager { Damage, Pager, Pages, Transaction, file_has }
 import ./query { Comparison, Query }
 import ./roster { Roster }
-import ./search { Columns }
 
 // A marker's bitmaps, by variant.
 pub type StoredColumn = Map<Text, Blob>

@@ -2,6 +2,7 @@
 import io
 import system { Disk }
 import ./batch { Batch }
+import ./column { Columns }
 import ./contents { Catalog }
 import ./loading
 import ./names { name_in }
@@ -9,7 +10,7 @@ import ./pager { Pages, Transaction, file_has }
 import ./previewing { Preview }
 import ./query { Comparison, Query }
 import ./roster { Roster }
-import ./search { Columns }
+import ./search
 
 // Neither the catalog that was read nor the chain that it was read from has this page.
 pub spec fn is_unused(number: Int) -> Bool {

@@ -5,13 +5,17 @@ import ./bitmap { Bitmap, has_bit }
 import ./calls { reading_of }
 import ./column { Column, Columns }
 import ./meaning { Truth, call_satisfies, is_call_whole, truth, truth_of_call }
-import ./query { Comparison, Query }
+import ./query { Comparison, Query, Step }
+
+spec fn are_satisfying(found: Bitmap, column: Column, comparison: Comparison) -> Bool {
+  every accession: Size {
+    found.has(accession) == call_satisfies(column, comparison, accession)
+  }
+}
 
 // Returns the accessions whose call satisfies the comparison.
 fn satisfying(column: Column, comparison: Comparison) -> Bitmap {
-  claim every accession: Size {
-    result.has(accession) == call_satisfies(column, comparison, accession)
-  }
+  claim are_satisfying(result, column, comparison)
 
   var found = Bitmap {}
   for call, carriers in column.variants {
@@ -37,66 +41,81 @@ fn wholly_read(column: Column) -> Bitmap {
   found
 }
 
-// The bitmaps that a query needs and the store doesn't have. They're gathered before the search,
-// which would otherwise split each call again for every word.
+// A marker's column, with the bitmaps that a query needs there and the store doesn't have. They're
+// gathered before the search, which would otherwise split each call again for every word. Keep them
+// together: a second lookup by marker, for each word, makes a long query take up to half as long
+// again.
 data Gathered {
-  carriers: Map<Comparison, Bitmap>,  // for each `has`
-  wholly_read: List<Bitmap>,          // for each marker, in the order of the columns
+  column: read Column,
+  wholly_read: Bitmap,
+  carriers: Map<Text, Bitmap> = Map(),  // for each allele that the query asks about
 }
 
-spec fn has_carriers(
-  found: Map<Comparison, Bitmap>,
-  column: Column,
-  comparison: Comparison,
-) -> Bool {
-  found.get(comparison) is some(carriers) and every accession: Size {
-    carriers.has(accession) == call_satisfies(column, comparison, accession)
-  }
-}
-
-spec fn has_all_carriers(found: Map<Comparison, Bitmap>, query: Query, columns: Columns) -> Bool {
-  every step in query.steps {
-    if step is :comparison(comparison)
-        and comparison.relation is :has
-        and columns.get(comparison.marker) is some(column) {
-      has_carriers(found, column, comparison)
+spec fn Gathered.is_right(self) -> Bool {
+  are_wholly_read(@wholly_read, @column) and every comparison: Comparison {
+    if comparison.relation is :has and @carriers.get(comparison.name) is some(found) {
+      are_satisfying(found, @column, comparison)
     }
   }
 }
 
-spec fn Gathered.is_complete(self, query: Query, columns: Columns) -> Bool {
-  has_all_carriers(@carriers, query, columns)
-    and @wholly_read.size == columns.size
-    and every at in 0..columns.size { are_wholly_read(@wholly_read[at], columns.value_at(at)) }
+spec fn Gathered.is_right_for(self, columns: Columns, marker: Text) -> Bool {
+  @is_right() and columns.get(marker) is some(column) and identical(@column, column)
 }
 
-fn gather_carriers(query: Query, columns: Columns) -> Map<Comparison, Bitmap> {
-  claim has_all_carriers(result, query, columns)
+spec fn Gathered.can_answer(self, comparison: Comparison) -> Bool {
+  comparison.relation is :equals or @carriers.has(comparison.name)
+}
 
-  var found = Map<Comparison, Bitmap>()
-  for step in query.steps {
-    invariant every asked: Comparison {
-      if found.has(asked) and columns.get(asked.marker) is some(calls) {
-        has_carriers(found, calls, asked)
-      }
+// What was gathered for each marker, by its name.
+type Markers = Map<Text, Gathered>
+
+spec fn are_gathered_from(markers: Markers, columns: Columns) -> Bool {
+  every marker: Text {
+    if markers.get(marker) is some(gathered) {
+      gathered.is_right_for(columns, marker)
+    } else {
+      not columns.has(marker)
     }
+  }
+}
+
+spec fn can_answer_all(markers: Markers, steps: [Step]) -> Bool {
+  every step in steps {
+    if step is :comparison(comparison) and markers.get(comparison.marker) is some(gathered) {
+      gathered.can_answer(comparison)
+    }
+  }
+}
+
+fn gather(query: Query, columns: Columns) -> Markers {
+  from columns
+  claim are_gathered_from(result, columns) and can_answer_all(result, query.steps)
+
+  var markers = Markers()
+  for marker, column in columns {
+    invariant every name: Text {
+      markers.has(name) == (columns.has(name) and not _rest.has(name))
+    }
+
+    invariant every name: Text {
+      if markers.get(name) is some(done) { done.is_right_for(columns, name) }
+    }
+
+    markers[marker] = Gathered { column, wholly_read: wholly_read(column) }
+  }
+
+  for at, step in query.steps {
+    invariant are_gathered_from(markers, columns) and can_answer_all(markers, query.steps[..at])
 
     :comparison(comparison) = step else continue
-    if comparison.relation is :equals or found.has(comparison) { continue }
-    column = columns.get(comparison.marker) else continue
-    found[comparison] = satisfying(column, comparison)
+    edit gathered = markers.get(comparison.marker) else continue
+    if comparison.relation is :has and not gathered.carriers.has(comparison.name) {
+      gathered.carriers[comparison.name] = satisfying(gathered.column, comparison)
+    }
   }
 
-  found
-}
-
-fn gather(query: Query, columns: Columns) -> Gathered {
-  claim result.is_complete(query, columns)
-
-  Gathered {
-    carriers: gather_carriers(query, columns),
-    wholly_read: List.filled_by(columns.size, at => wholly_read(columns.value_at(at))),
-  }
+  markers
 }
 
 // The position of a word in a bitmap.
@@ -110,26 +129,18 @@ spec fn Truths.says(self, bit: bitmap.Bit, expected: Truth) -> Bool {
   has_bit(@yes, bit) == (expected is :yes) and has_bit(@no, bit) == (expected is :no)
 }
 
-fn compare(
-  column: Column,
-  whole: Bitmap,
-  comparison: Comparison,
-  gathered: Gathered,
-  index: WordIndex,
-) -> Truths {
-  proved require are_wholly_read(whole, column)
-  proved require comparison.relation is :equals
-    or has_carriers(gathered.carriers, column, comparison)
+fn compare(gathered: Gathered, comparison: Comparison, index: WordIndex) -> Truths {
+  proved require gathered.is_right() and gathered.can_answer(comparison)
   claim every bit in 0..64 {
-    result.says(bit, truth_of_call(column, comparison, 64 * index + bit))
+    result.says(bit, truth_of_call(gathered.column, comparison, 64 * index + bit))
   }
 
   yes = match comparison.relation {
-    :equals => column.variants.get(comparison.name)?.word(index) else 0
-    :has => gathered.carriers[comparison].word(index)
+    :equals => gathered.column.variants.get(comparison.name)?.word(index) else 0
+    :has => gathered.carriers[comparison.name].word(index)
   }
 
-  Truths { yes, no: whole.word(index) & ~yes }
+  Truths { yes, no: gathered.wholly_read.word(index) & ~yes }
 }
 
 spec fn are_right(results: [Truths], query: Query, columns: Columns, index: WordIndex) -> Bool {
@@ -143,19 +154,19 @@ fn evaluate_step(
   query: Query,
   earlier: [Truths],
   columns: Columns,
-  gathered: Gathered,
+  markers: Markers,
   index: WordIndex,
 ) -> Truths {
   proved require earlier.size < query.steps.size and are_right(earlier, query, columns, index)
-  proved require gathered.is_complete(query, columns)
+  proved require are_gathered_from(markers, columns) and can_answer_all(markers, query.steps)
   claim every bit in 0..64 {
     result.says(bit, truth(query, earlier.size, columns, 64 * index + bit))
   }
 
   match query.steps[earlier.size] {
     :comparison(comparison) => {
-      at = columns.position(comparison.marker) else return Truths { yes: 0, no: 0 }
-      compare(columns.value_at(at), gathered.wholly_read[at], comparison, gathered, index)
+      gathered = markers.get(comparison.marker) else return Truths { yes: 0, no: 0 }
+      compare(gathered, comparison, index)
     }
     :negation(operand) => Truths { yes: earlier[operand].no, no: earlier[operand].yes }
     :both(left, right) => Truths {
@@ -170,20 +181,21 @@ fn evaluate_step(
 }
 
 // Returns the truths of the whole query, for the accessions in word `index` of the bitmaps.
-fn evaluate(query: Query, columns: Columns, gathered: Gathered, index: WordIndex) -> Truths {
-  proved require gathered.is_complete(query, columns)
+fn evaluate(query: Query, columns: Columns, markers: Markers, index: WordIndex) -> Truths {
+  proved require are_gathered_from(markers, columns) and can_answer_all(markers, query.steps)
   claim every bit in 0..64 {
     result.says(bit, truth(query, query.steps.size - 1, columns, 64 * index + bit))
   }
 
   var results = List<Truths>()
+  results.reserve(query.steps.size)
   for at in 0..query.steps.size {
     invariant results.size == at
 
     // A step's operands come before it, so they're already right.
     invariant are_right(results, query, columns, index)
 
-    results.push(evaluate_step(query, results, columns, gathered, index))
+    results.push(evaluate_step(query, results, columns, markers, index))
   }
 
   results[results.size - 1]
@@ -196,10 +208,10 @@ pub fn matching(query: Query, columns: Columns, live: Bitmap) -> Bitmap {
       == (live.has(accession) and truth(query, query.steps.size - 1, columns, accession) is :yes)
   }
 
-  gathered = gather(query, columns)
+  markers = gather(query, columns)
   var words = List<u64>()
   for index, word in live.words {
-    words.push(word & evaluate(query, columns, gathered, index).yes)
+    words.push(word & evaluate(query, columns, markers, index).yes)
   }
 
   Bitmap { words }

@@ -1,11 +1,6 @@
-// Reads a batch of lab results, which is CSV with the columns accession, marker and call.
-import csv
-import system
-import unicode
+// A batch of lab results, and what loading it does to a call. batch_csv.stet reads one from a file.
 import ./calls { counts_as_missing, reading_of }
-import ./names { BadName, Names, check_name, name_in }
-
-pub const byte_order_mark = "\u{feff}"
+import ./names { Names, check_name, name_in }
 
 // A call of none is a missing one. The numbers are the batch's own, and not a store's.
 pub data Result { accession: u32, call: u32? }
@@ -165,92 +160,4 @@ pub fn Batch.result_count(self) -> Int {
   var count = 0
   for _, results in @markers { count += results.rows.size }
   count
-}
-
-pub data BadLine { line: Int, problem: Text }
-
-// The positions of the columns that matter. Any others are ignored.
-data Heading { size: Size, accession: Size, marker: Size, call: Size }
-
-pub unique type Reader { rows: csv.LineReader, heading: Heading? = none, batch: Batch }
-
-pub fn Reader.new(also_missing: [Text] = [], keep_known: Bool = false) -> Reader {
-  var rows = csv.line_reader(',')
-  rows.max_row_bytes = system.no_limit
-  Reader { rows, batch: Batch(also_missing, keep_known) }
-}
-
-pub fn Reader.add_line(edit self, line: [u8]) {
-  @handle(@rows.add_line(line))
-
-  // A row ends with its line, since a cell of two lines can't be told from two rows' ditto marks.
-  if @rows.is_mid_row() { @handle(@rows.end()) }
-}
-
-pub fn Reader.finish(take self) -> Batch {
-  if @heading is none { fail BadLine { line: 1, problem: "there's no header row" } }
-
-  @batch
-}
-
-fn Reader.handle(edit self, outcome: csv.LineResult) {
-  match outcome {
-    :need_input => {}
-    :invalid(:unclosed_quote) => {
-      problem = "a quote isn't closed on its line, and a cell can't have a line break"
-      fail BadLine { line: @rows.error_line(), problem }
-    }
-    :invalid(kind) => fail BadLine { line: @rows.error_line(), problem: "{kind.message()}" }
-    :row => if @heading is some(heading) {
-      @batch.add_row(@rows.row, heading, @rows.line) catch BadName(bad) {
-        fail BadLine { line: @rows.line, problem: bad.problem }
-      }
-    } else {
-      @heading = read_heading(@rows.row, @rows.line)
-    }
-  }
-}
-
-fn read_heading(cells: [Text], line: Int) -> Heading {
-  Heading {
-    size: cells.size,
-    accession: find_column(cells, "accession", line),
-    marker: find_column(cells, "marker", line),
-    call: find_column(cells, "call", line),
-  }
-}
-
-fn is_title(cell: Str, name: Str) -> Bool { unicode.trim(cell).equals_no_case_ascii(name) }
-
-fn find_column(cells: [Text], name: Str, line: Int) -> Size {
-  at = cells.find_where(cell => is_title(cell, name))
-    else fail BadLine { line, problem: "the header has no column called {name}" }
-  if cells[at + 1..].any(cell => is_title(cell, name)) {
-    fail BadLine { line, problem: "the header has two columns called {name}" }
-  }
-
-  at
-}
-
-// A file that was joined on to another brings its header, and perhaps its byte order mark.
-fn is_header(cells: [Text]) -> Bool {
-  // Most calls are shorter than any heading, so this quickly settles nearly every row.
-  if cells.count(cell => cell.size >= "call".size) < 3 { return false }
-
-  first = cells[0].trim_prefix(byte_order_mark)
-  ["accession", "marker", "call"].all(
-    name => is_title(first, name) or cells[1..].any(cell => is_title(cell, name))
-  )
-}
-
-fn Batch.add_row(edit self, cells: [Text], heading: Heading, line: Int) {
-  if is_header(cells) {
-    fail BadLine { line, problem: "this is a second header row, so two files may have been joined" }
-  }
-
-  if cells.size != heading.size {
-    fail BadLine { line, problem: "expected {heading.size} cells, but there are {cells.size}" }
-  }
-
-  @add(cells[heading.accession], cells[heading.marker], cells[heading.call])
 }

@@ -1,4 +1,5 @@
 import ./batch { Batch }
+import ./batch_csv
 
 pub const header_warning =
   "seedbits: warning: one copy of the header is damaged, so the last change may be absent\n"
@@ -6,7 +7,7 @@ pub const header_warning =
 pub const open_quote = "a quote isn't closed on its line, and a cell can't have a line break"
 
 pub fn parse_batch(text: Str, also_missing: [Text] = []) -> Batch {
-  var reader = batch.Reader(also_missing)
+  var reader = batch_csv.Reader(also_missing)
   for line in text.lines() { reader.add_line(line) }
   reader.finish()
 }

@@ -2,13 +2,13 @@
 import cli
 import io
 import scan
-import streams
 import system
-import ./batch { Batch, byte_order_mark }
+import ./batch { Batch }
+import ./batch_csv
 import ./contents
 import ./layout { PageNumber, page_size }
 import ./pager
-import ./previewing
+import ./previewing { Preview }
 import ./query
 import ./report { accessions_text, markers_text }
 import ./roster
@@ -16,29 +16,32 @@ import ./store
 
 // Keeps a seed bank's genetic marker calls, and searches them.
 type Command =
-  | init(store: cli.File)  // make an empty store
-  | load(store: cli.File, batch: cli.FileOrDash, Load)  // save a CSV of accession,marker,call
-  | preview(store: cli.File, batch: cli.FileOrDash, Preview)  // say what a load would do
-  | delete(store: cli.File, accessions: Accessions)  // delete accessions for good
-  | search(store: cli.File, query: Text)  // list matches, as for 'm1=A and not m2=T'
-  | check(store: cli.File)  // look for damage, and say what the store holds
+  // make an empty store
+  | init(store: cli.File)
+  // save a CSV of accession,marker,call
+  | load(store: cli.File, batch: cli.FileOrDash, LoadOptions)
+  // say what a load would do
+  | preview(store: cli.File, batch: cli.FileOrDash, LoadOptions, PreviewOptions)
+  // delete accessions for good
+  | delete(store: cli.File, accessions: Accessions)
+  // list matches, as for 'm1=A and not m2=T'
+  | search(store: cli.File, query: Text)
+  // look for damage, and say what the store holds
+  | check(store: cli.File)
 
-data Load {
+data LoadOptions {
   missing: List<Text>,  // a call that means missing, besides the usual ones, like ? and NA
   keep_known: Bool,     // don't let a missing or half-read result replace a call
 }
 
-data Preview {
-  missing: List<Text>,  // a call that means missing, besides the usual ones, like ? and NA
-  keep_known: Bool,     // don't let a missing or half-read result replace a call
-  list: Bool,           // print just the calls that would be changed or blanked, as CSV
+data PreviewOptions {
+  list: Bool,  // print just the calls that would be changed or blanked, as CSV
 }
 
 type Accessions = List<Text> where it.size > 0
 
 Command is cli.Cli
-Load is cli.Cli { missing as "--missing CALL" }
-Preview is cli.Cli { missing as "--missing CALL" }
+LoadOptions is cli.Cli { missing as "--missing CALL" }
 
 // The request was wrong, and nothing changed.
 const refused: u8 = 1
@@ -47,26 +50,8 @@ const refused: u8 = 1
 // absent.
 const file_trouble: u8 = 3
 
-fn read_batch(file: cli.FileOrDash, options: Load) -> Batch {
-  var input = io.reader_or_stdin(file.path()), lines = streams.LineReader.new(system.no_limit)
-
-  // A pipe looks finished even if its sender died. But some spreadsheets write no last line break,
-  // so an ordinary file that's given by its name needs none. No other kind of file has a size.
-  needs_last_break = file.path() is none or input.size() is none
-  var reader = batch.Reader(options.missing, options.keep_known)
-  while lines.next(() => input.next()) catch streams.LineTooLong(_) { panic("there's no limit") } {
-    if needs_last_break and not lines.line_with_ending().ends_with("\n") {
-      problem = "there's no line break at its end, so the batch may have been cut off"
-      fail batch.BadLine { line: lines.number, problem }
-    }
-
-    line = lines.line()
-    reader.add_line(
-      if lines.number == 1 { line.strip_prefix(byte_order_mark) else line } else { line }
-    )
-  }
-
-  reader.finish()
+fn read_batch(file: cli.FileOrDash, options: LoadOptions) -> Batch {
+  batch_csv.read(file.path(), options.missing, options.keep_known)
 }
 
 // Input is read before the store is locked, and output is written after, so one seedbits can be
@@ -79,7 +64,7 @@ fn run(command: Command) {
   claim pager.Transaction.commit.calls.size <= 1
 
   // A preview changes no file, and doesn't open one to write.
-  claim if command is :preview(_, _, _) {
+  claim if command is :preview(_, _, _, _) {
     pager.create never called
       and io.open_to_write never called
       and io.File.write_at never called
@@ -144,8 +129,8 @@ fn run(command: Command) {
       store.load(file.path(), results)
       report_saved(report.batch_size(results))
     }
-    :preview(file, input, Preview { missing, keep_known, list }) => {
-      results = read_batch(input, Load { missing, keep_known })
+    :preview(file, input, options, PreviewOptions { list }) => {
+      results = read_batch(input, options)
       preview = store.preview(file.path(), results)
       if list { print_list(preview) } else { print(report.summary(results, preview)) }
     }
@@ -176,9 +161,7 @@ fn run(command: Command) {
 fn print(text: Str) { io.with_stdout(add => add(text)) }
 
 // The list can be larger than its batch, so it's never held as one text.
-fn print_list(preview: previewing.Preview) {
-  io.with_stdout(add => report.write_list(preview, add))
-}
+fn print_list(preview: Preview) { io.with_stdout(add => report.write_list(preview, add)) }
 
 // The change is durable, but the line that says so couldn't be printed.
 data Unreported { cause: io.Error }
@@ -201,7 +184,7 @@ fn main() -> u8 {
 
   run(command) catch failure {
     return match failure {
-      batch.BadLine(bad) => report_error(refused, "line {bad.line}: {bad.problem}")
+      batch_csv.BadLine(bad) => report_error(refused, "line {bad.line}: {bad.problem}")
       scan.ParseError(bad) => report_error(refused, "query, column {bad.column}: {bad.message}")
       roster.Refusal(:deleted(names)) => {
         for name in names {

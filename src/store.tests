@@ -2,6 +2,7 @@ import bytes
 import codec
 import scan
 import system { FakeDisk }
+import ./batch_csv
 import ./blob { Blob }
 import ./column { Column }
 import ./contents
@@ -112,7 +113,7 @@ test "a name that a batch accepts means the same in a query and in a deletion" (
 ) {
   pager.create("store")
   (m, variant) = (quoted(marker), quoted(call))
-  load_rows("other,{m},Z\n{quoted(accession)},{m},{variant}") catch batch.BadLine(_) { return }
+  load_rows("other,{m},Z\n{quoted(accession)},{m},{variant}") catch batch_csv.BadLine(_) { return }
 
   carrier = found("{m}!=Z")
   if carrier.is_empty() {

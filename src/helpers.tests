@@ -1,9 +1,6 @@
 import ./batch { Batch }
 import ./batch_csv
 
-pub const header_warning =
-  "seedbits: warning: one copy of the header is damaged, so the last change may be absent\n"
-
 pub const open_quote = "a quote isn't closed on its line, and a cell can't have a line break"
 
 pub fn parse_batch(text: Str, also_missing: [Text] = []) -> Batch {

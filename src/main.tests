@@ -3,28 +3,8 @@ import server/scenarios {
   CommandResult, check_all_or_nothing, check_concurrent, read_file_bytes, run_command,
   start_command, write_file,
 }
-import ./helpers { header_warning, open_quote }
-
-const first_batch = "accession,marker,call\np,m,A\nq,m,T\nr,m,\np,n,G\nq,n,?\nr,n,C\n"
-
-// This corrects a call, withdraws one, and adds an accession and a marker.
-const second_batch = "accession,marker,call\np,m,T\nr,n,\ns,m,A\ns,k,A\n"
-
-// Runs a test's commands on a machine whose store, db, has the first batch.
-fn with_store(scene: fn()) {
-  files = [("first.csv", first_batch.bytes), ("second.csv", second_batch.bytes)]
-  scenarios.run(main, autostart: false, files: files, () => {
-    expect run_command("init db") == CommandResult {}
-    expect run_command("load db first.csv") == printed("saved: 6 results for 3 accessions\n")
-    scene()
-  })
-}
-
-fn printed(stdout: Text) -> CommandResult { CommandResult { stdout } }
-
-fn failed(exit_code: u8, message: Str) -> CommandResult {
-  CommandResult { exit_code, stderr: "seedbits: {message}\n" }
-}
+import ./commands { damaged, failed, first_batch, printed, store_file, warned, with_store }
+import ./helpers { open_quote }
 
 test "a curator loads, corrects, deletes and searches" with scenarios {
   with_store(() => {
@@ -218,7 +198,7 @@ test "each deleted accession is reported once, in the order that the batch first
 
 test "two lab files that were joined are refused at the second header" with scenarios {
   with_store(() => {
-    before = read_file_bytes("db")
+    before = store_file()
     write_file(
       "joined.csv",
       "accession,marker,call\nPI1,m1,A\nPI2,m1,T\nmarker,accession,call\nm1,PI1,T\nm1,PI3,T\n",
@@ -229,17 +209,17 @@ test "two lab files that were joined are refused at the second header" with scen
     input = "accession,marker,call,plate\r\nPI1,m1,A,7\r\n"
       + "\u{feff}Call,plate, MARKER ,Accession\r\nT,8,m1,PI2\r\n"
     expect run_command("load db -", input) == failed(1, "line 3: {problem}")
-    expect read_file_bytes("db") == before
+    expect store_file() == before
   })
 }
 
 test "ditto marks don't hide a result" with scenarios {
   with_store(() => {
-    before = read_file_bytes("db")
+    before = store_file()
     write_file("ditto.csv", "accession,marker,call,note\nP1,m1,T,retest\nP2,m1,T,\"\nP3,m1,T,\"\n")
     expect run_command("{each("load", "preview")} db ditto.csv")
       == failed(1, "line 3: {open_quote}")
-    expect read_file_bytes("db") == before
+    expect store_file() == before
   })
 }
 
@@ -249,10 +229,10 @@ fn cut_off(line: Int) -> CommandResult {
 
 test "a piped batch that's cut off in its last call is refused" with scenarios {
   with_store(() => {
-    before = read_file_bytes("db")
+    before = store_file()
     input = "accession,marker,call\nPI1,m1,A/T\nPI2,m1,A"
     expect run_command("load db -", input) == cut_off(3)
-    expect read_file_bytes("db") == before
+    expect store_file() == before
   })
 }
 
@@ -262,7 +242,7 @@ const whole_batch =
 
 test "wherever a piped batch is cut, only whole results are saved" with scenarios {
   with_store(() => {
-    before = read_file_bytes("db")
+    before = store_file()
     input = whole_batch.bytes[..each(1..=whole_batch.size)]
     outcome = run_command("load db -", input)
     breaks = input.count(byte => byte == '\n')
@@ -273,7 +253,7 @@ test "wherever a piped batch is cut, only whole results are saved" with scenario
       if breaks > 1 { expect run_command("search db k!=A/T") == printed("") }
     }
 
-    if outcome.exit_code != 0 { expect read_file_bytes("db") == before }
+    if outcome.exit_code != 0 { expect store_file() == before }
   })
 }
 
@@ -309,38 +289,37 @@ test "a file that isn't a store is left alone" with scenarios {
 // The first batch fills pages 2 to 8: four variants, the names, the live bitmap and the root.
 test "damage to any page is reported, and never changes an answer" with scenarios {
   with_store(() => {
-    var file = read_file_bytes("db") else panic("there's a store")
+    var file = store_file()
     page = each(2..=8)
     at = page * 4096 + each(0, 4095)
     is_cut_short = each(false, true)
     if is_cut_short { file.truncate(at) } else { file[at] ^= 1 }
     write_file("db", file)
 
-    first_bad = if is_cut_short { 8 } else { page }
-    damaged = failed(3, "the store is damaged: page {first_bad} is missing or fails its checksum")
-    expect run_command("check db") == damaged
-    expect run_command("search db 'm!=A or n!=G'") == damaged
-    expect run_command("preview db second.csv") == damaged
-    expect run_command("load db second.csv") == damaged
+    report = damaged(if is_cut_short { 8 } else { page })
+    expect run_command("check db") == report
+    expect run_command("search db 'm!=A or n!=G'") == report
+    expect run_command("preview db second.csv") == report
+    expect run_command("load db second.csv") == report
   })
 }
 
 test "a store with no whole header is reported, and left alone" with scenarios {
   with_store(() => {
-    var file = read_file_bytes("db") else panic("there's a store")
+    var file = store_file()
     for at in [40, 4096 + 40] { file[at] ^= 1 }
     write_file("db", file)
     expect run_command(each("check db", "search db m=A", "load db second.csv", "delete db p"))
       == failed(3, "the store is damaged: neither copy of its header is whole")
-    expect read_file_bytes("db") == file
+    expect store_file() == file
   })
 }
 
 test "a deletion stays if the disk loses its write of one copy of the header" with scenarios {
   with_store(() => {
-    before = read_file_bytes("db") else panic("there's a store")
+    before = store_file()
     expect run_command("delete db q") == printed("saved: 1 accession deleted\n")
-    var file = read_file_bytes("db") else panic("there's a store")
+    var file = store_file()
     start = each(0, 4096)
     for at in start..start + 4096 { file[at] = before[at] }
     write_file("db", file)
@@ -352,15 +331,11 @@ test "a deletion stays if the disk loses its write of one copy of the header" wi
   })
 }
 
-fn warned(usual: CommandResult) -> CommandResult {
-  CommandResult { ..usual, stderr: header_warning + usual.stderr }
-}
-
 test "a deleted accession doesn't turn up again without a warning" with scenarios {
   with_store(() => {
-    before = read_file_bytes("db") else panic("there's a store")
+    before = store_file()
     expect run_command("delete db q") == printed("saved: 1 accession deleted\n")
-    var file = read_file_bytes("db") else panic("there's a store")
+    var file = store_file()
     for at in 4096..2 * 4096 { file[at] = before[at] }
     file[40] ^= 1
     write_file("db", file)
@@ -393,7 +368,7 @@ test "each command warns once of either damaged copy of the header, until it's m
     with scenarios {
   with_store(() => {
     expect run_command("delete db q").exit_code == 0
-    whole = read_file_bytes("db") else panic("there's a store")
+    whole = store_file()
     command = each(Use.all)
     usual = run_command(command.arguments)
     expect usual.exit_code == command.exit_code and not usual.stderr.contains("header")
@@ -405,17 +380,18 @@ test "each command warns once of either damaged copy of the header, until it's m
       file[start + offset] ^= 1
       write_file("db", file)
       expect run_command(command.arguments) == warned(usual)
-      expect (read_file_bytes("db") != file) == command.mends
-      expect run_command("check db").stderr == if command.mends { "" } else { header_warning }
+      expect (store_file() != file) == command.mends
+      expect run_command("check db").stderr
+        == if command.mends { "" } else { warned(printed("")).stderr }
     }
   })
 }
 
 test "no command warns of a copy of the header that's whole but older" with scenarios {
   with_store(() => {
-    before = read_file_bytes("db") else panic("there's a store")
+    before = store_file()
     expect run_command("delete db q").exit_code == 0
-    var file = read_file_bytes("db") else panic("there's a store")
+    var file = store_file()
     command = each(Use.all)
     usual = run_command(command.arguments)
 
@@ -428,18 +404,17 @@ test "no command warns of a copy of the header that's whole but older" with scen
 
 test "the warning is given even if the whole copy leads to a damaged page" with scenarios {
   with_store(() => {
-    var file = read_file_bytes("db") else panic("there's a store")
+    var file = store_file()
     for at in [each(0, 4096), 8 * 4096] { file[at] ^= 1 }
     write_file("db", file)
-    expect run_command(each(Use.all).arguments)
-      == warned(failed(3, "the store is damaged: page 8 is missing or fails its checksum"))
+    expect run_command(each(Use.all).arguments) == warned(damaged(8))
   })
 }
 
 test "a copy of the header that's cut short or missing is damaged too" with scenarios {
   with_store(() => {
-    expect run_command("init new") == CommandResult {}
-    file = read_file_bytes("new") else panic("there's a store")
+    expect run_command("init new") == printed("")
+    file = store_file("new")
     write_file("new", file[..each(4096, 2 * 4096 - 1)])
     expect run_command("check new") == warned(printed("ok: 0 accessions, 0 deleted, 0 markers\n"))
     expect run_command("load new first.csv")

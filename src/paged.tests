@@ -1,12 +1,9 @@
 // Crashes and damages the whole command, on a store in which the names, the catalog and every
 // bitmap take several pages.
-import server/scenarios {
-  CommandResult, check_all_or_nothing, main_host, read_file_bytes, run_command, write_file,
-}
+import server/scenarios { CommandResult, check_all_or_nothing, main_host, run_command, write_file }
+import ./commands { Bank, damaged, printed, store_file, warned, with_store }
 import ./contents
-import ./helpers { header_warning }
 import ./layout { Header, page_size }
-import ./main
 import ./pager
 
 const bits_in_page = 8 * page_size
@@ -19,8 +16,6 @@ fn first_batch() -> Text {
   text + "y,m,A\nz,m,T\na,n,G\nb,n,C\ny,n,C\nz,n,G\n"
 }
 
-const first_csv = first_batch()
-
 // This empties one page of each of m's bitmaps and changes the other. It changes both pages of
 // n=G's, and leaves n=C's alone. The new name runs on into a new page.
 const new_name = "w".repeat(page_size)
@@ -29,23 +24,17 @@ const second_csv = "accession,marker,call\na,m,T\nz,m,A\n0,n,G\n{new_name},n,G\n
 const load = "load db second.csv"
 const delete = "delete db b y"
 
-fn with_paged_store(scene: fn()) {
-  files = [("first.csv", first_csv.bytes), ("second.csv", second_csv.bytes)]
-  scenarios.run(main.main, autostart: false, files: files, () => {
-    expect run_command("init db").exit_code == 0
-    expect run_command("load db first.csv").exit_code == 0
-    scene()
-  })
+const paged_bank = Bank {
+  files: [("first.csv", first_batch()), ("second.csv", second_csv)],
+  setup: [("load db first.csv", "saved: 32,777 results for 32,772 accessions\n")],
 }
-
-fn store_file() -> List<u8> { read_file_bytes("db") else panic("there's a store") }
 
 // Between them, these show each page that the load and the deletion change.
 const reads: List<Text> = ["check db", "search db m=A", "search db m=T", "search db 'n=G or n=C'"]
 
 fn answers() -> List<CommandResult> { reads.map(command => run_command(command)) }
 
-fn expected_answers(is_loaded: Bool, is_deleted: Bool, stderr: Str = "") -> List<CommandResult> {
+fn expected_answers(is_loaded: Bool, is_deleted: Bool) -> List<CommandResult> {
   (b, y, deleted) = if is_deleted { ("", "", 2) } else { ("b\n", "y\n", 0) }
   accessions = bits_in_page + (if is_loaded { 5 } else { 4 }) - deleted
   summary = "ok: {accessions.with_commas()} accessions, {deleted} deleted, 3 markers\n"
@@ -55,11 +44,11 @@ fn expected_answers(is_loaded: Bool, is_deleted: Bool, stderr: Str = "") -> List
     [summary, "a\n{y}", "{b}z\n", "a\n{b}{y}z\n"]
   }
 
-  outputs.map(stdout => CommandResult { stdout, stderr })
+  outputs.map(stdout => printed(stdout))
 }
 
 test "the store has several pages of everything, and gives the expected answers" with scenarios {
-  with_paged_store(() => {
+  with_store(paged_bank, () => {
     expect answers() == expected_answers(is_loaded: false, is_deleted: false)
     main_host().run_function(() => {
       saved = pager.open("db")
@@ -77,12 +66,7 @@ test "the store has several pages of everything, and gives the expected answers"
 
 test "whatever fails, a change to several pages of a bitmap is whole or absent" with scenarios {
   set_time_limit(120s)
-  with_paged_store(() => check_all_or_nothing(each(load, delete), reads: reads))
-}
-
-fn damaged(page: Int) -> CommandResult {
-  stderr = "seedbits: the store is damaged: page {page} is missing or fails its checksum\n"
-  CommandResult { exit_code: 3, stderr }
+  with_store(paged_bank, () => check_all_or_nothing(each(load, delete), reads: reads))
 }
 
 // These read every page that's in use.
@@ -92,7 +76,7 @@ fn expect_reports_of(page: Int) {
 }
 
 test "damage to any page is reported, and no change is saved over it" with scenarios {
-  with_paged_store(() => {
+  with_store(paged_bank, () => {
     whole = store_file()
     for page in 2..whole.size / page_size {
       var file = copy whole
@@ -106,7 +90,7 @@ test "damage to any page is reported, and no change is saved over it" with scena
 }
 
 test "a write that the disk loses never changes an answer" with scenarios {
-  with_paged_store(() => {
+  with_store(paged_bank, () => {
     // The deletion frees pages, so the load's lost writes leave old pages as well as zeros.
     expect run_command(delete).exit_code == 0
     var before = store_file()
@@ -166,13 +150,11 @@ fn run_with_fault(command: Str, fault: Fault, position: Int) -> Bool {
 fn expect_whole_or_absent(must_be_loaded: Bool, must_be_deleted: Bool) {
   file = store_file()
   is_torn = [0, page_size].any(start => Header.decode(file[start..start + page_size]) is none)
-  stderr = if is_torn { header_warning } else { "" }
   found = answers()
-  expect [true, must_be_loaded].any(
-    is_loaded => [true, must_be_deleted].any(
-      is_deleted => found == expected_answers(is_loaded, is_deleted, stderr)
-    )
-  )
+  expect [true, must_be_loaded].any(is_loaded => [true, must_be_deleted].any(is_deleted => {
+    usual = expected_answers(is_loaded, is_deleted)
+    found == if is_torn { usual.map(answer => warned(answer)) } else { usual }
+  }))
 }
 
 // The load makes fewer changes to the disk than this, so its last position is a run with no fault.
@@ -198,7 +180,7 @@ fn check_two_faults(first: Fault, first_position: Int, second: Fault, second_pos
 
 test "a batch is whole or absent after a second fault during recovery" with scenarios {
   set_time_limit(120s)
-  with_paged_store(() => {
+  with_store(paged_bank, () => {
     position = each(0..load_positions)
     first = each(Fault.kill, Fault.disk_error, Fault.power_cut(u16(position)))
     start = main_host().edit_disk((edit disk) => disk.at_snapshot())
@@ -218,5 +200,5 @@ test "so it is wherever the second fault falls, and however the writes tear" (
   second: (Fault, Position),
 ) with scenarios {
   set_time_limit(120s)
-  with_paged_store(() => check_two_faults(first.0, first.1, second.0, second.1))
+  with_store(paged_bank, () => check_two_faults(first.0, first.1, second.0, second.1))
 }

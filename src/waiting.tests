@@ -1,11 +1,11 @@
 // Starts several commands, one after another, while something else has the store.
 import file_details
 import server/scenarios {
-  CommandResult, HostProcess, main_host, read_file_bytes, run_command, start_command, write_file,
+  CommandResult, HostProcess, main_host, run_command, start_command, write_file,
 }
 import sim
 import system
-import ./main
+import ./commands { Bank, printed, store_file, with_store }
 import ./pager
 
 table Command | arguments: Str        | writes: Bool {
@@ -17,16 +17,12 @@ table Command | arguments: Str        | writes: Bool {
   delete      | "delete db q"         | true
 }
 
-fn with_store(scene: fn()) {
-  files = [
-    ("first.csv", "accession,marker,call\np,m,A\nq,m,T\nr,m,A\n".bytes),
-    ("swap.csv", "accession,marker,call\np,m,T\nq,m,A\n".bytes),
-  ]
-  scenarios.run(main.main, autostart: false, files: files, () => {
-    expect run_command("init db").exit_code == 0
-    expect run_command("load db first.csv").exit_code == 0
-    scene()
-  })
+const swap_bank = Bank {
+  files: [
+    ("first.csv", "accession,marker,call\np,m,A\nq,m,T\nr,m,A\n"),
+    ("swap.csv", "accession,marker,call\np,m,T\nq,m,A\n"),
+  ],
+  setup: [("load db first.csv", "saved: 3 results for 3 accessions\n")],
 }
 
 fn while_in_use(is_writing: Bool, scene: fn()) {
@@ -47,8 +43,8 @@ test "commands get the store in the order that they came, and those that only re
   is_writing: Bool,
   arrivals: [Arrival; 6],
 ) with scenarios {
-  with_store(() => {
-    before = read_file_bytes("db") else panic("there's a store")
+  with_store(swap_bank, () => {
+    before = store_file()
     var survivors = List<(Command, HostProcess)>()
     while_in_use(is_writing, () => {
       var victims = List<HostProcess>()
@@ -79,7 +75,7 @@ test "commands get the store in the order that they came, and those that only re
 }
 
 test "a command that waits for long just says that the store is in use" with scenarios {
-  with_store(() => {
+  with_store(swap_bank, () => {
     commands = [Command.check, :swap, :search]
     var processes = List<HostProcess>()
     while_in_use(true, () => {
@@ -96,7 +92,7 @@ test "a command that waits for long just says that the store is in use" with sce
 }
 
 test "a search of a read-only store waits its turn, and writes nothing" with scenarios {
-  with_store(() => {
+  with_store(swap_bank, () => {
     var processes = List<HostProcess>()
     while_in_use(false, () => {
       processes.push(start_command("load db swap.csv"))
@@ -106,16 +102,16 @@ test "a search of a read-only store waits its turn, and writes nothing" with sce
       _ = tasks.sleep(100ms)
     })
 
-    expect outcome_of(processes[1]) == CommandResult { stdout: "q\nr\n" }
-    before = read_file_bytes("db")
-    expect run_command("search db m=T") == CommandResult { stdout: "p\n" }
-    expect read_file_bytes("db") == before
+    expect outcome_of(processes[1]) == printed("q\nr\n")
+    before = store_file()
+    expect run_command("search db m=T") == printed("p\n")
+    expect store_file() == before
   })
 }
 
 test "a search that's stopped at any point as it joins the line lets no later one past a load"
     with scenarios {
-  with_store(() => {
+  with_store(swap_bank, () => {
     var processes = List<HostProcess>()
     while_in_use(false, () => {
       _ = sim.pause_at_file_operation(
@@ -131,12 +127,12 @@ test "a search that's stopped at any point as it joins the line lets no later on
       _ = tasks.sleep(100ms)
     })
 
-    expect outcome_of(processes[0]) == CommandResult { stdout: "q\nr\n" }
+    expect outcome_of(processes[0]) == printed("q\nr\n")
   })
 }
 
 test "another program's lock on all of the store's bytes holds up no command" with scenarios {
-  with_store(() => main_host().run_function(() => {
+  with_store(swap_bank, () => main_host().run_function(() => {
     file = io.open_to_write("db")
     expect Disk.lock(file.handle, 1 << 60, 1 << 61, each(system.Lock.shared, :exclusive)) is :done
     outcome = outcome_of(start_command(each(Command.all).arguments))

@@ -7,12 +7,13 @@ import random
 import subprocess
 import time
 
-from stores import LOAD, PROGRAM, holds, read_store, write_batch
+from program import read_store, run_ok
+from versions import LOAD, holds, write_batch
 
 MARKERS, MIN_ROUNDS, MAX_ROUNDS, WANTED_INSIDE = 300, 150, 3000, 10
 HEADER_BYTES = 2 * 4096
 
-subprocess.check_call([PROGRAM, "init", "db"])
+run_ok("init", "db")
 write_batch(1, MARKERS)
 started = time.monotonic()
 subprocess.check_output(LOAD)

@@ -6,7 +6,8 @@ import os
 import subprocess
 import sys
 
-from stores import LOAD, PROGRAM, holds, read_store, write_batch
+from program import read_store, run_ok
+from versions import LOAD, holds, write_batch
 
 MARKERS = 2
 STRACE = ["strace", "-f", "-o", os.devnull]
@@ -35,7 +36,7 @@ def killed_loads(version):
             yield f"{call} {count}"
 
 
-subprocess.check_call([PROGRAM, "init", "db"])
+run_ok("init", "db")
 for version in (1, 2):  # The second frees pages, for the others to reuse.
     write_batch(version, MARKERS)
     subprocess.check_output(LOAD)

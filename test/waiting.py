@@ -1,10 +1,9 @@
 #!/usr/bin/env python3
 """Changes a store of a million accessions while scripts keep searching it."""
-import subprocess
 import threading
 from concurrent.futures import ThreadPoolExecutor
 
-from stores import PROGRAM
+from program import HEADER, run_ok
 
 ACCESSIONS, VARIANTS, SCRIPTS = 1_000_000, 1000, 8
 
@@ -12,26 +11,24 @@ ACCESSIONS, VARIANTS, SCRIPTS = 1_000_000, 1000, 8
 PATIENCE_SECONDS = 40
 
 
-def run(*arguments, input=None):
-    command = [PROGRAM, *arguments]
-    return subprocess.check_output(command, input=input, text=True, timeout=PATIENCE_SECONDS)
-
-
 def among_searches(*arguments, input=None):
     """Runs a command once each script has had an answer, and while they go on searching."""
     all_started, is_over = threading.Barrier(SCRIPTS + 1), threading.Event()
 
+    def search():
+        return run_ok("search", "db", "s0 has 152", timeout=PATIENCE_SECONDS)
+
     def script():
-        run("search", "db", "s0 has 152")
+        search()
         all_started.wait(PATIENCE_SECONDS)
         while not is_over.is_set():
-            assert run("search", "db", "s0 has 152").startswith("p52\n")
+            assert search().startswith("p52\n")
 
     with ThreadPoolExecutor(SCRIPTS) as pool:
         scripts = [pool.submit(script) for _ in range(SCRIPTS)]
         try:
             all_started.wait(PATIENCE_SECONDS)
-            output = run(*arguments, input=input)
+            output = run_ok(*arguments, input=input, timeout=PATIENCE_SECONDS)
         finally:
             is_over.set()
     for each in scripts:
@@ -39,10 +36,9 @@ def among_searches(*arguments, input=None):
     return output
 
 
-HEADER = "accession,marker,call\n"
-run("init", "db")
+run_ok("init", "db", timeout=PATIENCE_SECONDS)
 rows = (f"p{number},s0,{100 + number % VARIANTS}/2000\n" for number in range(ACCESSIONS))
-run("load", "db", "-", input=HEADER + "".join(rows))
+run_ok("load", "db", "-", input=HEADER + "".join(rows), timeout=PATIENCE_SECONDS)
 
 assert among_searches("load", "db", "-", input=HEADER + "p0,s0,1/2\n").startswith("saved")
 assert among_searches("delete", "db", "p1").startswith("saved")

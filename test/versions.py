@@ -1,8 +1,6 @@
 """Batches for the scripts that kill the program, and a way to tell which of them a store has."""
-import os
-import subprocess
+from program import HEADER, PROGRAM, run_ok
 
-PROGRAM = os.environ["PROGRAM"]
 LOAD = [PROGRAM, "load", "db", "batch.csv"]
 ACCESSIONS = 20
 
@@ -15,16 +13,14 @@ def carriers(version):
 def write_batch(version, markers):
     """Every known call in a batch is its version, so a store that mixes two batches shows it."""
     with open("batch.csv", "w") as batch:
-        batch.write("accession,marker,call\n")
+        batch.write(HEADER)
         for name in (f"p{accession}" for accession in range(ACCESSIONS)):
             call = f"v{version}" if name in carriers(version) else ""
             batch.writelines(f"{name},m{marker},{call}\n" for marker in range(markers))
 
 
 def search(query):
-    done = subprocess.run([PROGRAM, "search", "db", query], capture_output=True, text=True)
-    assert done.returncode == 0, done.stderr
-    return done.stdout.split()
+    return run_ok("search", "db", query).split()
 
 
 def holds(version, markers):
@@ -34,8 +30,3 @@ def holds(version, markers):
         search(" and ".join(each)) == carriers(version)
         and search(" or ".join(each + with_others)) == carriers(version)
     )
-
-
-def read_store():
-    with open("db", "rb") as store:
-        return store.read()

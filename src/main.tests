@@ -1,9 +1,8 @@
 // These tests run the real main on a simulated machine.
 import server/scenarios {
-  CommandResult, check_all_or_nothing, check_concurrent, read_file_bytes, run_command,
-  start_command, write_file,
+  CommandResult, check_all_or_nothing, check_concurrent, run_command, start_command, write_file,
 }
-import ./commands { damaged, failed, first_batch, printed, store_file, warned, with_store }
+import ./commands { failed, printed, store_file, with_store }
 import ./helpers { open_quote }
 
 test "a curator loads, corrects, deletes and searches" with scenarios {
@@ -274,152 +273,6 @@ test "a batch that's given by its name needs no last line break" with scenarios 
     expect run_command("load db -", input: "{mark}accession,marker,call\r\nPI2,m1,NA\r\n")
       == printed("saved: 1 result for 1 accession\n")
     expect run_command("search db 'm1=T or not m1=T'") == printed("PI3\naccession\nPI1\n")
-  })
-}
-
-test "a file that isn't a store is left alone" with scenarios {
-  with_store(() => {
-    expect run_command("load first.csv second.csv") == failed(3, "the file isn't a seedbits store")
-    expect read_file_bytes("first.csv") == first_batch.bytes
-    expect run_command("load typo second.csv") == failed(3, "\"typo\": no such file or folder")
-    expect read_file_bytes("typo") is none
-  })
-}
-
-// The first batch fills pages 2 to 8: four variants, the names, the live bitmap and the root.
-test "damage to any page is reported, and never changes an answer" with scenarios {
-  with_store(() => {
-    var file = store_file()
-    page = each(2..=8)
-    at = page * 4096 + each(0, 4095)
-    is_cut_short = each(false, true)
-    if is_cut_short { file.truncate(at) } else { file[at] ^= 1 }
-    write_file("db", file)
-
-    report = damaged(if is_cut_short { 8 } else { page })
-    expect run_command("check db") == report
-    expect run_command("search db 'm!=A or n!=G'") == report
-    expect run_command("preview db second.csv") == report
-    expect run_command("load db second.csv") == report
-  })
-}
-
-test "a store with no whole header is reported, and left alone" with scenarios {
-  with_store(() => {
-    var file = store_file()
-    for at in [40, 4096 + 40] { file[at] ^= 1 }
-    write_file("db", file)
-    expect run_command(each("check db", "search db m=A", "load db second.csv", "delete db p"))
-      == failed(3, "the store is damaged: neither copy of its header is whole")
-    expect store_file() == file
-  })
-}
-
-test "a deletion stays if the disk loses its write of one copy of the header" with scenarios {
-  with_store(() => {
-    before = store_file()
-    expect run_command("delete db q") == printed("saved: 1 accession deleted\n")
-    var file = store_file()
-    start = each(0, 4096)
-    for at in start..start + 4096 { file[at] = before[at] }
-    write_file("db", file)
-
-    expect run_command("search db m=T") == printed("")
-    expect run_command("check db") == printed("ok: 2 accessions, 1 deleted, 2 markers\n")
-    expect run_command("load db second.csv").exit_code == 0
-    expect run_command("search db m=T") == printed("p\n")
-  })
-}
-
-test "a deleted accession doesn't turn up again without a warning" with scenarios {
-  with_store(() => {
-    before = store_file()
-    expect run_command("delete db q") == printed("saved: 1 accession deleted\n")
-    var file = store_file()
-    for at in 4096..2 * 4096 { file[at] = before[at] }
-    file[40] ^= 1
-    write_file("db", file)
-
-    expect run_command("search db m=T") == warned(printed("q\n"))
-    expect run_command("check db") == warned(printed("ok: 3 accessions, 0 deleted, 2 markers\n"))
-
-    // The curator repeats the last change.
-    expect run_command("delete db q") == warned(printed("saved: 1 accession deleted\n"))
-    expect run_command("search db m=T") == printed("")
-  })
-}
-
-// A load or a deletion mends the header before it looks at the names, so it may then be refused.
-table Use         | arguments: Str                 | exit_code: Int | mends: Bool {
-  search          | "search db m=A"                | 0              | false
-  mistyped_search | "search db m!=a"               | 0              | false
-  refused_search  | "search db x=A"                | 1              | false
-  check           | "check db"                     | 0              | false
-  preview         | "preview db second.csv"        | 0              | false
-  list            | "preview db second.csv --list" | 0              | false
-  refused_preview | "preview db first.csv"         | 1              | false
-  load            | "load db second.csv"           | 0              | true
-  refused_load    | "load db first.csv"            | 1              | true
-  delete          | "delete db p"                  | 0              | true
-  refused_delete  | "delete db x"                  | 1              | true
-}
-
-test "each command warns once of either damaged copy of the header, until it's mended"
-    with scenarios {
-  with_store(() => {
-    expect run_command("delete db q").exit_code == 0
-    whole = store_file()
-    command = each(Use.all)
-    usual = run_command(command.arguments)
-    expect usual.exit_code == command.exit_code and not usual.stderr.contains("header")
-
-    // These are in the signature, the size, the link, the checksum, the generation and the padding.
-    start = each(0, 4096)
-    for offset in [0, 16, 24, 36, 40, 4095] {
-      var file = copy whole
-      file[start + offset] ^= 1
-      write_file("db", file)
-      expect run_command(command.arguments) == warned(usual)
-      expect (store_file() != file) == command.mends
-      expect run_command("check db").stderr
-        == if command.mends { "" } else { warned(printed("")).stderr }
-    }
-  })
-}
-
-test "no command warns of a copy of the header that's whole but older" with scenarios {
-  with_store(() => {
-    before = store_file()
-    expect run_command("delete db q").exit_code == 0
-    var file = store_file()
-    command = each(Use.all)
-    usual = run_command(command.arguments)
-
-    start = each(0, 4096)
-    for at in start..start + 4096 { file[at] = before[at] }
-    write_file("db", file)
-    expect run_command(command.arguments) == usual
-  })
-}
-
-test "the warning is given even if the whole copy leads to a damaged page" with scenarios {
-  with_store(() => {
-    var file = store_file()
-    for at in [each(0, 4096), 8 * 4096] { file[at] ^= 1 }
-    write_file("db", file)
-    expect run_command(each(Use.all).arguments) == warned(damaged(8))
-  })
-}
-
-test "a copy of the header that's cut short or missing is damaged too" with scenarios {
-  with_store(() => {
-    expect run_command("init new") == printed("")
-    file = store_file("new")
-    write_file("new", file[..each(4096, 2 * 4096 - 1)])
-    expect run_command("check new") == warned(printed("ok: 0 accessions, 0 deleted, 0 markers\n"))
-    expect run_command("load new first.csv")
-      == warned(printed("saved: 6 results for 3 accessions\n"))
-    expect run_command("search new m=A") == printed("p\n")
   })
 }
 

@@ -1,7 +1,7 @@
-// Crashes and damages the whole command, on a store in which the names, the catalog and every
+// Crashes the whole command, on a store in which the names, the catalog and every
 // bitmap take several pages.
-import server/scenarios { CommandResult, check_all_or_nothing, main_host, run_command, write_file }
-import ./commands { Bank, damaged, printed, store_file, warned, with_store }
+import server/scenarios { CommandResult, check_all_or_nothing, main_host, run_command }
+import ./commands { Bank, printed, store_file, warned, with_store }
 import ./contents
 import ./layout { Header, page_size }
 import ./pager
@@ -21,10 +21,10 @@ fn first_batch() -> Text {
 const new_name = "w".repeat(page_size)
 const second_csv = "accession,marker,call\na,m,T\nz,m,A\n0,n,G\n{new_name},n,G\n"
 
-const load = "load db second.csv"
-const delete = "delete db b y"
+pub const load = "load db second.csv"
+pub const delete = "delete db b y"
 
-const paged_bank = Bank {
+pub const paged_bank = Bank {
   files: [("first.csv", first_batch()), ("second.csv", second_csv)],
   setup: [("load db first.csv", "saved: 32,777 results for 32,772 accessions\n")],
 }
@@ -32,9 +32,9 @@ const paged_bank = Bank {
 // Between them, these show each page that the load and the deletion change.
 const reads: List<Text> = ["check db", "search db m=A", "search db m=T", "search db 'n=G or n=C'"]
 
-fn answers() -> List<CommandResult> { reads.map(command => run_command(command)) }
+pub fn answers() -> List<CommandResult> { reads.map(command => run_command(command)) }
 
-fn expected_answers(is_loaded: Bool, is_deleted: Bool) -> List<CommandResult> {
+pub fn expected_answers(is_loaded: Bool, is_deleted: Bool) -> List<CommandResult> {
   (b, y, deleted) = if is_deleted { ("", "", 2) } else { ("b\n", "y\n", 0) }
   accessions = bits_in_page + (if is_loaded { 5 } else { 4 }) - deleted
   summary = "ok: {accessions.with_commas()} accessions, {deleted} deleted, 3 markers\n"
@@ -67,54 +67,6 @@ test "the store has several pages of everything, and gives the expected answers"
 test "whatever fails, a change to several pages of a bitmap is whole or absent" with scenarios {
   set_time_limit(120s)
   with_store(paged_bank, () => check_all_or_nothing(each(load, delete), reads: reads))
-}
-
-// These read every page that's in use.
-fn expect_reports_of(page: Int) {
-  expect run_command("check db") == damaged(page)
-  expect run_command("search db 'm=A or n=G'") == damaged(page)
-}
-
-test "damage to any page is reported, and no change is saved over it" with scenarios {
-  with_store(paged_bank, () => {
-    whole = store_file()
-    for page in 2..whole.size / page_size {
-      var file = copy whole
-      file[page * page_size + page * 67 % page_size] ^= 1
-      write_file("db", file)
-      expect_reports_of(page)
-      expect run_command(load) == damaged(page)
-      expect store_file()[..whole.size] == file
-    }
-  })
-}
-
-test "a write that the disk loses never changes an answer" with scenarios {
-  with_store(paged_bank, () => {
-    // The deletion frees pages, so the load's lost writes leave old pages as well as zeros.
-    expect run_command(delete).exit_code == 0
-    var before = store_file()
-    expect run_command(load).exit_code == 0
-    after = store_file()
-    before.grow_to(after.size, 0)
-
-    var lost_writes = 0
-    for page in 0..after.size / page_size {
-      (start, end) = (page * page_size, (page + 1) * page_size)
-      if before[start..end] == after[start..end] { continue }
-      lost_writes += 1
-      write_file("db", concat([after[..start], before[start..end], after[end..]]))
-      if page < layout.header_copies {
-        expect answers() == expected_answers(is_loaded: true, is_deleted: true)
-      } else {
-        expect_reports_of(page)
-      }
-    }
-
-    // That's two of the header, four of calls, two of names, one of live bits and two of the
-    // catalog.
-    expect lost_writes == 11
-  })
 }
 
 // After a kill or a disk error the machine stays up, so the next run reads what was never synced.

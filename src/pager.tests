@@ -10,7 +10,10 @@ fn sample_root(version: u8, size: Size = 5000) -> List<u8> {
 
 fn save_root(root: [u8]) { open_to_write("store").begin([]).commit(root) }
 
-fn flip_byte(at: Size) { Fs.files["store"][at] ^= 1 }
+fn flip_bit(page: Int, offset: Int) { Fs.files["store"][page * page_size + offset] ^= 1 }
+
+// An offset in a header page, halfway through the root's size.
+const in_root_size = layout.signature.size + 4
 
 test "a root of any size reads back" {
   create("store")
@@ -58,7 +61,7 @@ test "either copy of the header is enough, and the next writer mends the other" 
   create("store")
   save_root("one")
   before = copy Fs.files["store"]
-  flip_byte(each(0, page_size) + 20)
+  flip_bit(Int(each(HeaderCopy.all)), in_root_size)
   expect open("store").root == "one".bytes
 
   _ = open_to_write("store").begin([])
@@ -101,17 +104,18 @@ test "a generation never wraps around" {
   expect save_root("one") fails Damage.contents
 
   put_header(:first, Header { generation: -(1 << 56) })
-  flip_byte(page_size)
+  flip_bit(Int(HeaderCopy.second), offset: 0)
   expect save_root("one") fails Damage.contents
 }
 
-test "damage is reported" {
+test "a missing page, a bad root page and two bad copies of the header are each reported" {
   create("store")
   save_root("one")
-  expect open_to_write("store").begin([3]) fails Damage.page(3)
-  flip_byte(2 * page_size + 100)
-  expect open("store") fails Damage.page(2)
-  for at in [20, page_size + 20] { flip_byte(at) }
+  (root_page, past_the_end) = (layout.header_copies, layout.header_copies + 1)
+  expect open_to_write("store").begin([past_the_end]) fails Damage.page(past_the_end)
+  flip_bit(root_page, offset: 100)
+  expect open("store") fails Damage.page(root_page)
+  for which in HeaderCopy.all { flip_bit(Int(which), in_root_size) }
   expect open("store") fails Damage.header
 }
 

@@ -306,7 +306,7 @@ test "whatever fails, a batch is whole or absent, and a saved one stays" with sc
   with_store(() => check_all_or_nothing("load db second.csv", reads: reads))
 }
 
-test "so is a batch that reuses freed pages" with scenarios {
+test "whatever fails, a batch that reuses freed pages is whole or absent" with scenarios {
   with_store(() => {
     expect run_command("load db second.csv").exit_code == 0
     check_all_or_nothing("load db first.csv", reads: reads)

@@ -47,7 +47,8 @@ pub fn expected_answers(is_loaded: Bool, is_deleted: Bool) -> List<CommandResult
   outputs.map(stdout => printed(stdout))
 }
 
-test "the store has several pages of everything, and gives the expected answers" with scenarios {
+test "the paged store has several pages of everything, and gives the expected answers"
+    with scenarios {
   with_store(paged_bank, () => {
     expect answers() == expected_answers(is_loaded: false, is_deleted: false)
     main_host().run_function(() => {
@@ -147,7 +148,7 @@ test "a batch is whole or absent after a second fault during recovery" with scen
 
 type Position = Int where 0 <= it < load_positions
 
-test "so it is wherever the second fault falls, and however the writes tear" (
+test "a batch is whole or absent wherever two faults fall, and however the writes tear" (
   first: (Fault, Position),
   second: (Fault, Position),
 ) with scenarios {

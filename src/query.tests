@@ -51,7 +51,7 @@ test "a missing call isn't something to compare with" {
   expect parsed("a != ?") == "6: ? is a missing call, and not a variant"
 }
 
-test "nor is an unread allele, or a call that has one" {
+test "an unread allele, or a call that has one, isn't something to compare with" {
   expect parsed("a=?/?") == "3: ?/? is a missing call, and not a variant"
   expect parsed("a!=.") == "4: . is a missing call, and not a variant"
   expect parsed("a has .") == "7: . is a missing call, and not an allele"

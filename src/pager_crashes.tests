@@ -116,7 +116,7 @@ test "a commit is whole or absent after two faults, and is kept once it's report
   )
 }
 
-test "so it is if a torn header's mending fails to sync, and then the power fails again" {
+test "a commit is whole or absent if a torn header's mending fails to sync, and the power fails" {
   set_time_limit(120s)
   tear = Fault.power_cut(each(1..4))
   check_saves(
@@ -126,7 +126,7 @@ test "so it is if a torn header's mending fails to sync, and then the power fail
   )
 }
 
-test "a new store still opens after those faults" {
+test "a new store still opens after a power cut, a disk error and another power cut" {
   pager.create("store")
   _ = save_with_fault(1, :power_cut(each(1..4)), each(0..10))
   _ = save_with_fault(2, :disk_error, each(0..5))
@@ -136,7 +136,7 @@ test "a new store still opens after those faults" {
 
 type Position = Int where 0 <= it < positions
 
-test "so it is after a run of power cuts, however they tear" (
+test "a commit is whole or absent after a run of power cuts, however they tear" (
   start: Start,
   cuts: [(u16, Position); 6],
   seed: u16,
@@ -144,7 +144,7 @@ test "so it is after a run of power cuts, however they tear" (
   check_saves(start, cuts.map(((tear, position)) => (Fault.power_cut(tear), Int(position))), seed)
 }
 
-test "so it is after a run of power cuts and disk errors" (
+test "a commit is whole or absent after a run of power cuts and disk errors" (
   start: Start,
   faults: [(u16?, Position); 6],
   seed: u16,
@@ -161,7 +161,7 @@ test "so it is after a run of power cuts and disk errors" (
   )
 }
 
-test "so it is if the power fails while the run after a kill recovers" {
+test "a commit is whole or absent if the power fails while the run after a kill recovers" {
   set_time_limit(120s)
   pager.create("store")
   save(1)

@@ -18,6 +18,15 @@ pub const small_bank = Bank {
   setup: [("load db first.csv", "saved: 6 results for 3 accessions\n")],
 }
 
+// Between them, these show what either batch or a deletion does to the small bank.
+pub const small_reads: List<Text> = [
+  "check db",
+  "search db m=A",
+  "search db m!=A",
+  "search db 'n=G or n!=G'",
+  "search db k=A",
+]
+
 // Runs a test's commands on a machine that has this bank's files, and its store as db.
 pub fn with_store(bank: Bank = small_bank, scene: fn()) {
   files = bank.files.map(file => (file.0[..], file.1.bytes))

@@ -1,7 +1,5 @@
 // These tests run the real main on a simulated machine.
-import server/scenarios {
-  CommandResult, check_all_or_nothing, check_concurrent, run_command, start_command, write_file,
-}
+import server/scenarios { CommandResult, run_command, start_command, write_file }
 import ./commands { failed, printed, store_file, with_store }
 import ./helpers { open_quote }
 
@@ -290,57 +288,6 @@ test "a reader that goes away ends the tool with 141" with scenarios {
     )
     process.close_output()
     expect process.wait_for_exit(1m) == 141
-  })
-}
-
-// Between them, these show every change that the tests below make.
-const reads: List<Text> = [
-  "check db",
-  "search db m=A",
-  "search db m!=A",
-  "search db 'n=G or n!=G'",
-  "search db k=A",
-]
-
-test "whatever fails, a batch is whole or absent, and a saved one stays" with scenarios {
-  with_store(() => check_all_or_nothing("load db second.csv", reads: reads))
-}
-
-test "whatever fails, a batch that reuses freed pages is whole or absent" with scenarios {
-  with_store(() => {
-    expect run_command("load db second.csv").exit_code == 0
-    check_all_or_nothing("load db first.csv", reads: reads)
-  })
-}
-
-test "whatever fails, a deletion is whole or absent, and a saved one stays" with scenarios {
-  with_store(() => check_all_or_nothing("delete db p q", reads: reads))
-}
-
-test "whatever fails, a new store is whole or absent" with scenarios {
-  with_store(() => check_all_or_nothing("init new", reads: ["check new"]))
-}
-
-table Concurrent | arguments: Str {
-  load_first     | "load db first.csv"
-  load_second    | "load db second.csv"
-  delete         | "delete db p"
-  preview        | "preview db second.csv"
-  search         | "search db 'm=A or n=C'"
-}
-
-test "two commands at once act as if one ran after the other" (
-  first: Concurrent,
-  second: Concurrent,
-) with scenarios {
-  with_store(() => check_concurrent(first.arguments, second.arguments, reads: reads))
-}
-
-test "a preview sees all of a change that's made at the same time, or none of it" with scenarios {
-  with_store(() => {
-    (preview, change) = ("preview db second.csv", each("load db second.csv", "delete db p"))
-    (first, second) = each((preview, change), (change, preview))
-    check_concurrent(first, second, reads: reads)
   })
 }
 

@@ -1,11 +1,11 @@
-// Starts several commands, one after another, while something else has the store.
+// Runs several commands at once, or starts them while something else has the store.
 import file_details
 import server/scenarios {
-  CommandResult, HostProcess, main_host, run_command, start_command, write_file,
+  CommandResult, HostProcess, check_concurrent, main_host, run_command, start_command, write_file,
 }
 import sim
 import system
-import ./commands { Bank, printed, store_file, with_store }
+import ./commands { Bank, printed, small_reads, store_file, with_store }
 import ./pager
 
 table Command | arguments: Str        | writes: Bool {
@@ -138,4 +138,27 @@ test "another program's lock on all of the store's bytes holds up no command" wi
     outcome = outcome_of(start_command(each(Command.all).arguments))
     expect outcome.exit_code == 0 and outcome.stderr == ""
   }))
+}
+
+table Concurrent | arguments: Str {
+  load_first     | "load db first.csv"
+  load_second    | "load db second.csv"
+  delete         | "delete db p"
+  preview        | "preview db second.csv"
+  search         | "search db 'm=A or n=C'"
+}
+
+test "two commands at once act as if one ran after the other" (
+  first: Concurrent,
+  second: Concurrent,
+) with scenarios {
+  with_store(() => check_concurrent(first.arguments, second.arguments, reads: small_reads))
+}
+
+test "a preview sees all of a change that's made at the same time, or none of it" with scenarios {
+  with_store(() => {
+    (preview, change) = ("preview db second.csv", each("load db second.csv", "delete db p"))
+    (first, second) = each((preview, change), (change, preview))
+    check_concurrent(first, second, reads: small_reads)
+  })
 }

@@ -1,3 +1,5 @@
+import server/scenarios { CommandResult, run_command, write_file }
+import ./commands { failed, printed, store_file, with_store }
 import ./helpers { open_quote, parse_batch }
 
 // Returns each result as accession/marker/call, or else where and why the batch was refused.
@@ -51,7 +53,7 @@ test "a row with several bad names is refused for its accession, or else for its
   expect read_back("call,marker,accession\nA\u{1b},,p") == "2: the marker is blank"
 }
 
-test "a mistake is reported with its line" {
+test "a mistake in a batch is reported with its line" {
   expect read_back("") == "1: there's no header row"
   expect read_back("p,m,A") == "1: the header has no column called accession"
   expect read_back("accession,marker,call,Call") == "1: the header has two columns called call"
@@ -164,4 +166,85 @@ test "each line is its own result, or else the first that isn't one by itself is
   } else {
     expect found == "p/m/A r/m/G q/m/T"
   }
+}
+
+test "two lab files that were joined are refused at the second header" with scenarios {
+  with_store(() => {
+    before = store_file()
+    write_file(
+      "joined.csv",
+      "accession,marker,call\nPI1,m1,A\nPI2,m1,T\nmarker,accession,call\nm1,PI1,T\nm1,PI3,T\n",
+    )
+    problem = "this is a second header row, so two files may have been joined"
+    expect run_command("load db joined.csv") == failed(1, "line 4: {problem}")
+
+    input = "accession,marker,call,plate\r\nPI1,m1,A,7\r\n"
+      + "\u{feff}Call,plate, MARKER ,Accession\r\nT,8,m1,PI2\r\n"
+    expect run_command("load db -", input) == failed(1, "line 3: {problem}")
+    expect store_file() == before
+  })
+}
+
+test "ditto marks don't hide a result" with scenarios {
+  with_store(() => {
+    before = store_file()
+    write_file("ditto.csv", "accession,marker,call,note\nP1,m1,T,retest\nP2,m1,T,\"\nP3,m1,T,\"\n")
+    expect run_command("{each("load", "preview")} db ditto.csv")
+      == failed(1, "line 3: {open_quote}")
+    expect store_file() == before
+  })
+}
+
+fn cut_off(line: Int) -> CommandResult {
+  failed(1, "line {line}: there's no line break at its end, so the batch may have been cut off")
+}
+
+test "a piped batch that's cut off in its last call is refused" with scenarios {
+  with_store(() => {
+    before = store_file()
+    input = "accession,marker,call\nPI1,m1,A/T\nPI2,m1,A"
+    expect run_command("load db -", input) == cut_off(3)
+    expect store_file() == before
+  })
+}
+
+// Each row has a call of A/T, and a note that may be quoted.
+const whole_batch =
+  "\u{feff}note,accession,marker,call\r\n" + "é,p,k,A/T\n\n\"one, two\",q,k,\"A/T\"\r\n,r,k,A/T\r\n"
+
+test "wherever a piped batch is cut, only whole results are saved" with scenarios {
+  with_store(() => {
+    before = store_file()
+    input = whole_batch.bytes[..each(1..=whole_batch.size)]
+    outcome = run_command("load db -", input)
+    breaks = input.count(byte => byte == '\n')
+    if not input.ends_with("\n") {
+      expect outcome == cut_off(breaks + 1)
+    } else {
+      expect outcome.exit_code == 0
+      if breaks > 1 { expect run_command("search db k!=A/T") == printed("") }
+    }
+
+    if outcome.exit_code != 0 { expect store_file() == before }
+  })
+}
+
+test "an empty pipe has no header, and a bad line is reported ahead of a later cut" with scenarios {
+  with_store(() => {
+    expect run_command("load db -") == failed(1, "line 1: there's no header row")
+    expect run_command("load db -", input: "accession,marker,call\np,m\nq,m,A")
+      == failed(1, "line 2: expected 3 cells, but there are 2")
+  })
+}
+
+test "a batch that's given by its name needs no last line break" with scenarios {
+  with_store(() => {
+    rows = "PI3,m1,T,\naccession,m1,G,call\nPI2,m1,C,marker\nPI1,m1,A/T,"
+    mark = each("", "\u{feff}", "\u{feff}\u{feff}")
+    write_file("sheet.csv", "{mark}accession,marker,call,note\n{rows}")
+    expect run_command("load db sheet.csv") == printed("saved: 4 results for 4 accessions\n")
+    expect run_command("load db -", input: "{mark}accession,marker,call\r\nPI2,m1,NA\r\n")
+      == printed("saved: 1 result for 1 accession\n")
+    expect run_command("search db 'm1=T or not m1=T'") == printed("PI3\naccession\nPI1\n")
+  })
 }

@@ -31,7 +31,7 @@ test "a name may have punctuation, and anything at all in quotes" {
   expect parsed(`"not"="a (b)" or "5"" end"=x`) == `(not:a (b) | 5" end:x)`
 }
 
-test "a mistake is reported with its column" {
+test "a mistake in a query is reported with its column" {
   expect parsed("") == "1: expected a marker"
   expect parsed("a") == "2: expected = or != or has"
   expect parsed("a=") == "3: expected a variant"
@@ -81,7 +81,7 @@ test "an allele is refused as a variant is, and for a slash" {
     == "7: an allele can't have a / in it, so ask for each one by itself"
 }
 
-test "nesting has no limit" {
+test "a query's nesting has no limit" {
   depth = 100_000
   expect parse("{"not (".repeat(depth)}a=1{")".repeat(depth)}").steps.size == depth + 1
 }

@@ -141,6 +141,44 @@ test "loading the list puts those calls back, and what the batch added stays" wi
   })
 }
 
+test "loading the list also undoes a later correction to one of its calls" with scenarios {
+  with_store(retest_bank, () => {
+    list = run_ok("preview db retest.csv --missing=-- --list")
+    _ = run_ok("load db retest.csv --missing=--")
+    _ = run_ok("load db -", "{header}PI3,m1,G\n")
+    _ = run_ok("load db -", list)
+    expect run_command("search db m1=T") == printed("PI3\nPI4\n")
+  })
+}
+
+test "a forgotten --missing is undone by loading the batch again with it, and then the list"
+    with scenarios {
+  with_store(retest_bank, () => {
+    list = run_ok("preview db retest.csv --list")
+    _ = run_ok("load db retest.csv")
+
+    // Neither of these removes the -- that was added for PI6.
+    _ = run_ok("load db -", list)
+    _ = run_ok("load db retest.csv --missing=-- --keep-known")
+    expect run_command("search db m1=--") == printed("PI6\n")
+
+    _ = run_ok("load db retest.csv --missing=--")
+    _ = run_ok("load db -", list)
+    expect run_command("search db m1!=A") == printed("PI3\nPI4\n")
+    expect run_command("search db m1=A") == printed("PI2\nPI1, red\n")
+  })
+}
+
+test "a list made with --keep-known doesn't put back what a load without it blanks" with scenarios {
+  with_store(retest_bank, () => {
+    list = run_ok("preview db retest.csv --keep-known --list")
+    _ = run_ok("load db retest.csv --keep-known")
+    _ = run_ok("load db retest.csv --missing=--")
+    _ = run_ok("load db -", list)
+    expect run_command("search db m2=G") == printed("PI2\nPI3\n")
+  })
+}
+
 test "the list quotes just the cells with a comma or a quote, and they load again" with scenarios {
   with_store(retest_bank, () => {
     odd = each(`"a,b"`, `"a""b"`, `""""`, "\u{feff}a", "\"\u{feff},\"", "=1+1", "a b;c", "é", `\.`)

@@ -86,6 +86,16 @@ test "a first name that starts with a byte order mark is a name like any other" 
   expect found("m!=A") == "p"
 }
 
+test "an invisible character or a combining accent makes another name" {
+  pager.create("store")
+  load_rows("Maíz,m,A")
+  expect delete("store", ["Maíz"]) == 1
+
+  alike = each("Mai\u{301}z", "Maíz\u{200b}")
+  load_rows("{alike},m,A\u{200b}")
+  expect found("m!=A") == alike
+}
+
 table Piece       | text: Str {
   letter          | "A"
   accented        | "é"

@@ -1,7 +1,7 @@
 # seedbits
 
 seedbits keeps a seed bank's genetic test results, and finds the samples that match a search. It
-never takes a failed test for an answer, and a crash can't leave a batch of results half saved.
+treats a missing result as unknown, and a crash can't leave a batch of results half saved.
 
 An **accession** is a cataloged sample of seeds, and a **marker** is a known spot in the DNA.
 Testing an accession at a marker gives a **call**, which names the **variant** that was found there,
